@@ -1,0 +1,1 @@
+# files: legacy/purchasing_units.py
