@@ -93,6 +93,64 @@ pub fn Fraction.over(self, divisor: Fraction) -> Fraction {
   reduced(@numerator.mul(divisor.denominator), @denominator.mul(divisor.numerator))
 }
 
+// Returns `self * a / b`.
+pub fn Fraction.times_ratio(self, a: Fraction, b: Fraction) -> Fraction {
+  require not b.is_zero()
+  claim result.is_scaled(self, a, b)
+
+  reduced(
+    @numerator.mul(a.numerator.mul(b.denominator)),
+    @denominator.mul(a.denominator.mul(b.numerator)),
+  )
+}
+
+// Whether this is the same number as `start * a / b`.
+pub spec fn Fraction.is_scaled(self, start: Fraction, a: Fraction, b: Fraction) -> Bool {
+  @is_ratio(start.top() * (a.top() * b.bottom()), start.bottom() * (a.bottom() * b.top()))
+}
+
+// Multiplying by a / b and then by b / a changes nothing.
+pub proof fn ratios_cancel(
+  start: Fraction,
+  there: Fraction,
+  back: Fraction,
+  a: Fraction,
+  b: Fraction,
+) {
+  require a.top() != 0, b.top() != 0, there.is_scaled(start, a, b), back.is_scaled(there, b, a)
+  claim back.equals(start)
+
+  spec up = a.top() * b.bottom()
+  spec down = a.bottom() * b.top()
+  multiply_both_sides(
+    there.top() * (start.bottom() * down),
+    start.top() * up * there.bottom(),
+    back.bottom(),
+  )
+  multiply_both_sides(
+    back.top() * (there.bottom() * up),
+    there.top() * down * back.bottom(),
+    start.bottom(),
+  )
+  cancel(back.top() * start.bottom(), start.top() * back.bottom(), there.bottom() * up)
+}
+
+proof fn cancel(a: Int, b: Int, factor: Int) {
+  require factor != 0, a * factor == b * factor
+  claim a == b
+}
+
+pub fn Fraction.power(self, exponent: Size) -> Fraction {
+  claim if @top() != 0 { result.top() != 0 }
+
+  Fraction { numerator: @numerator.pow(exponent), denominator: @denominator.pow(exponent) }
+}
+
+// How many bits the longer of its two parts takes.
+pub fn Fraction.bit_length(self) -> Int {
+  max(@numerator.magnitude.bit_length(), @denominator.magnitude.bit_length())
+}
+
 // Reads a number such as 12, -0.25, .5 or 1/3.
 pub fn Fraction.read(text: Str) -> Fraction? {
   unsigned = text.trim_prefix("-")

@@ -1,0 +1,138 @@
+// How large a unit is in base units, and the rule for converting between two of them.
+import ./fraction { Fraction }
+
+// Powers of powers grow so fast that a few lines of definitions could fill the memory. These bounds
+// are far beyond any real unit.
+const max_power = 1000
+const max_bits = 65_536
+
+pub type Power = Int where -max_power <= it <= max_power
+
+pub data TooLarge {}
+
+// Returns the power that a unit has after `factor` is multiplied in `count` times.
+pub fn add_powers(power: Power, factor: Power, count: Power) -> Power {
+  claim if succeeds { result == power + factor * count }
+
+  Power.of(power + factor * count) else fail TooLarge {}
+}
+
+// Returns `number * factor^power`.
+pub fn scale(number: Fraction, factor: Fraction, power: Power) -> Fraction {
+  claim if succeeds and number.top() != 0 and factor.top() != 0 { result.top() != 0 }
+
+  if power == 0 { return number }
+  if number.bit_length() > max_bits or factor.bit_length() > max_bits / power.abs() {
+    fail TooLarge {}
+  }
+
+  if power > 0 { number.times(factor.power(power)) } else { number.over(factor.power(-power)) }
+}
+
+// The powers of the kilogram, the metre, the each and the second.
+pub data Dimension { weight: Power = 0, length: Power = 0, count: Power = 0, time: Power = 0 }
+
+pub fn Dimension.times(self, other: Dimension, power: Power) -> Dimension {
+  Dimension {
+    weight: add_powers(@weight, other.weight, power),
+    length: add_powers(@length, other.length, power),
+    count: add_powers(@count, other.count, power),
+    time: add_powers(@time, other.time, power),
+  }
+}
+
+pub fn Dimension.is_density(self) -> Bool { self == Dimension { weight: 1, length: -3 } }
+
+// Whether the only difference is that one has a weight where the other has a volume.
+pub fn Dimension.differs_by_density(self, other: Dimension) -> Bool {
+  @weight != other.weight
+    and @length + 3 * @weight == other.length + 3 * other.weight
+    and @count == other.count
+    and @time == other.time
+}
+
+pub type Measure { pub readonly size: Fraction, pub readonly dimension: Dimension }
+  claim @size.top() != 0
+
+pub fn Measure.of(size: Fraction, dimension: Dimension = Dimension {}) -> Measure {
+  require not size.is_zero()
+
+  Measure { size, dimension }
+}
+
+// Returns `self * other^power`.
+pub fn Measure.times(self, other: Measure, power: Power) -> Measure {
+  Measure {
+    size: scale(@size, other.size, power),
+    dimension: @dimension.times(other.dimension, power),
+  }
+}
+
+// What links different kinds of unit for one product. Each is a ratio of two equal amounts of the
+// product, such as 57 g / 1 each, so multiplying by it changes the unit and not the amount.
+pub data Bridges { piece: Piece? = none, density: Density? = none }
+
+pub type Piece = Measure where it.dimension.count == 1 or it.dimension.count == -1
+pub type Density = Measure where it.dimension.is_density()
+
+// A measure with its pieces and its weight traded away, and the power of each bridge that did that.
+pub data Bridged { measure: Measure, piece_power: Power = 0, density_power: Power = 0 }
+
+pub fn Bridges.cross(self, measure: Measure) -> Bridged {
+  var bridged = Bridged { measure }
+  if @piece is some(piece) {
+    bridged.piece_power = -measure.dimension.count * piece.dimension.count
+    bridged.measure = measure.times(piece, bridged.piece_power)
+  }
+
+  if @density is some(density) {
+    bridged.density_power = -bridged.measure.dimension.weight
+    bridged.measure = bridged.measure.times(density, bridged.density_power)
+  }
+
+  bridged
+}
+
+pub type Mismatch = needs_density | different_kinds
+
+pub spec fn is_weight_and_volume(a: Dimension, b: Dimension) -> Bool {
+  (a == Dimension { weight: 1 } and b == Dimension { length: 3 })
+    or (a == Dimension { length: 3 } and b == Dimension { weight: 1 })
+}
+
+pub fn Bridges.convert(self, quantity: Fraction, source: Measure, target: Measure) -> Fraction {
+  // Without a density, weight and volume are never converted, whatever a piece is said to be.
+  claim if @density is none and is_weight_and_volume(source.dimension, target.dimension) { fails }
+
+  // Nor are they inside a compound unit, as from kg/h to l/h.
+  claim if succeeds and @density is none and source.dimension.count == target.dimension.count {
+    source.dimension == target.dimension
+  }
+
+  // Where nothing is known about a product, like units always convert, by the ratio of their sizes.
+  claim if @piece is none and @density is none and source.dimension == target.dimension {
+    succeeds and result.is_scaled(quantity, source.size, target.size)
+  }
+
+  (from, to) = (@cross(source).measure, @cross(target).measure)
+  if from.dimension.differs_by_density(to.dimension) { fail Mismatch.needs_density }
+  if from.dimension != to.dimension { fail Mismatch.different_kinds }
+  quantity.times_ratio(from.size, to.size)
+}
+
+// Whatever converts can be converted back, and that gives exactly the original quantity. Nothing
+// calls this, and it's here for its claim.
+pub fn converts_back(
+  bridges: Bridges,
+  quantity: Fraction,
+  source: Measure,
+  target: Measure,
+) -> ProofOnly<Bool> {
+  claim succeeds and result
+
+  there = bridges.convert(quantity, source, target) catch _ { return proof_only(true) }
+  back = bridges.convert(there, target, source)
+  (from, to) = (bridges.cross(source).measure, bridges.cross(target).measure)
+  proof fraction.ratios_cancel(quantity, there, back, from.size, to.size)
+  proof_only(back.equals(quantity))
+}
