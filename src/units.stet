@@ -1,0 +1,118 @@
+// Units as people write them, such as "lbs" or "oz/yd^2", and amounts of them.
+import unicode
+import ./fraction { Fraction }
+import ./measure { Power }
+import ./old_table { OldTable }
+
+// A product of named units. No power is 0.
+pub type Unit { pub readonly powers: Map<Text, Power> = Map() }
+
+pub data NotAUnit { text: Text }
+
+pub fn Unit.one() -> Unit { Unit {} }
+
+pub fn Unit.named(name: Str, power: Power = 1) -> Unit {
+  var unit = Unit {}
+  if power != 0 { unit.powers[name] = power }
+  unit
+}
+
+pub fn Unit.power_of(self, name: Str) -> Power { @powers.get(name) else 0 }
+
+// Returns `self * other^power`.
+pub fn Unit.times(self, other: Unit, power: Power) -> Unit {
+  var powers = @powers
+  for name, factor in other.powers {
+    powers[name] = measure.add_powers(@power_of(name), factor, power)
+  }
+
+  powers.retain((_, each) => each != 0)
+  Unit { powers }
+}
+
+// What's above the line, as the pound is in pound/gallon.
+pub fn Unit.above(self) -> Unit {
+  Unit {
+    powers: Map.of_pairs(@powers.filter_map((name, power) => if power > 0 {
+      (name, power)
+    } else {
+      none
+    })),
+  }
+}
+
+// What's below the line, with positive powers.
+pub fn Unit.below(self) -> Unit {
+  Unit {
+    powers: Map.of_pairs(@powers.filter_map((name, power) => if power < 0 {
+      (name, -power)
+    } else {
+      none
+    })),
+  }
+}
+
+fn factor_text(name: Str, power: Int) -> Text {
+  if power == 1 { name } else { "{name}^{power}" }
+}
+
+pub fn Unit.text(self) -> Text {
+  above = @above().powers.map((name, power) => factor_text(name, power))
+  var text = if above.is_empty() { "1" } else { above.join("*") }
+  for name, power in @below().powers { text.add("/{factor_text(name, power)}") }
+  text
+}
+
+// The names of products and of new units are the same whatever their case.
+pub fn plain_name(text: Str) -> Text { unicode.lower(unicode.trim(text)) }
+
+// Returns the full name for an abbreviation of the old module's. Any other name stands for itself.
+pub fn read_name(text: Str) -> Text? {
+  if OldTable.resolve(text) is some(name) { return name }
+  name = plain_name(text)
+  if name.is_empty() or starts_with_number(name) or name.find_in(operators) is not none {
+    return none
+  }
+
+  name
+}
+
+const operators = ascii_set("*/^=")
+
+pub fn starts_with_number(text: Str) -> Bool { text.get(0) is some('0'..='9' | '.' | '-') }
+
+// Reads names that are joined by * and /, from left to right. Each may have a power, as in m^3.
+pub fn Unit.read(text: Str) -> Unit {
+  // The whole text comes first, since an abbreviation such as c/s has a slash in it.
+  if read_name(text) is some(name) { return Unit.named(name) }
+  var unit = Unit {}
+  for term in text.split('*') {
+    for position, part in term.split('/').list() {
+      factor = read_factor(part) else fail NotAUnit { text }
+      unit = unit.times(factor, if position == 0 { 1 } else { -1 })
+    }
+  }
+
+  unit
+}
+
+fn read_factor(text: Str) -> Unit? {
+  if text.trim() == "1" { return Unit {} }
+  (name, exponent) = text.cut('^')
+  power = try (exponent else "1").trim().to_int()
+  Unit.named(try read_name(name), try Power.of(power))
+}
+
+pub data Amount { number: Fraction, unit: Unit }
+
+pub fn Amount.one(unit: Unit) -> Amount { Amount { number: Fraction.whole(1), unit } }
+
+// Returns `self * other^power`.
+pub fn Amount.times(self, other: Amount, power: Power) -> Amount {
+  Amount {
+    number: measure.scale(@number, other.number, power),
+    unit: @unit.times(other.unit, power),
+  }
+}
+
+pub fn Amount.text(self) -> Text { "{@number.exact()} {@unit.text()}" }
