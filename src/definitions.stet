@@ -1,0 +1,105 @@
+// Reads a file of definitions, such as units.txt. Whether they agree is for catalog.stet to say.
+import ./fraction { Fraction }
+import ./units { Amount, Unit }
+
+pub type Subject = unit(Text) | density
+
+// Says that two amounts are equal. A density of 0.9 kg/l says that 1 litre is 0.9 kilogram.
+pub data Definition {
+  line: Int?,  // A definition that's built in has none.
+  text: Text,
+  subject: Subject,
+  left: Amount,
+  right: Amount,
+}
+
+pub fn Definition.place(self) -> Text {
+  if @line is some(line) { "line {line}" } else { "built in" }
+}
+
+// The right side over the left. Multiplying by this changes an amount's unit and nothing else.
+pub fn Definition.ratio(self) -> Amount { @right.times(@left, -1) }
+
+pub data Definitions {
+  general: List<Definition> = [],
+  products: Map<Text, List<Definition>> = Map(),
+}
+
+pub table Mistake | message: Str {
+  no_equals       | "expected a definition, as in: foot = 12 inch"
+  bad_heading     | "expected a product, as in: [olive oil]"
+  bad_number      | "expected a number above 0, as in 12, 0.25 or 1/3, and then a space"
+  bad_unit        | "expected a unit, as in lb, kg/l or m^3"
+  compound_name   | "the left side has to be a single unit"
+  general_density | "a density has to be under a product's heading"
+}
+
+pub data BadLine { line: Int, mistake: Mistake }
+
+pub fn Definitions.read(text: Str) -> Definitions {
+  var definitions = Definitions {}, product: Text? = none
+  for index, whole_line in text.trim_prefix("\u{feff}").lines() {
+    line = index + 1
+    content = without_comment(whole_line)
+    if content.is_empty() { continue }
+    if content.starts_with("[") {
+      name = read_heading(whole_line) else fail BadLine { line, mistake: :bad_heading }
+      _ = definitions.products.get_or_insert(name, [])
+      product = name
+      continue
+    }
+
+    definition = read_definition(line, content) catch mistake { fail BadLine { line, mistake } }
+    if product is some(name) {
+      definitions.products.get_or_insert(name, []).push(definition)
+    } else if definition.subject is :density {
+      fail BadLine { line, mistake: :general_density }
+    } else {
+      definitions.general.push(definition)
+    }
+  }
+
+  definitions
+}
+
+fn without_comment(line: Str) -> Str { line.cut('#').0.trim() }
+
+// A product's name may have a # in it, as in [screw #8].
+fn read_heading(line: Str) -> Text? {
+  (inside, after) = line.trim().trim_prefix("[").cut(']')
+  name = units.plain_name(inside)
+  if name.is_empty() or not without_comment(try after).is_empty() { none } else { name }
+}
+
+fn read_definition(line: Int, text: Str) -> Definition {
+  (left_text, some(right_text)) = text.cut('=') else fail Mistake.no_equals
+  right = read_amount(right_text)
+  if units.plain_name(left_text) == "density" {
+    return Definition {
+      line,
+      text,
+      subject: :density,
+      left: Amount.one(right.unit.below()),
+      right: Amount { number: right.number, unit: right.unit.above() },
+    }
+  }
+
+  left = read_amount(left_text)
+  [name] = left.unit.powers.keys() else fail Mistake.compound_name
+  if left.unit != Unit.named(name) { fail Mistake.compound_name }
+  Definition { line, text, subject: :unit(name), left, right }
+}
+
+// Reads a number and a unit. The number may be left out if it's 1.
+fn read_amount(padded: Str) -> Amount {
+  text = padded.trim()
+  if not units.starts_with_number(text) { return Amount.one(read_unit(text)) }
+  digits = text.words().first() else panic("it starts with a number")
+  number = Fraction.read(digits) else fail Mistake.bad_number
+  if not number.is_positive() { fail Mistake.bad_number }
+  Amount { number, unit: read_unit(text[digits.size..]) }
+}
+
+fn read_unit(text: Str) -> Unit {
+  Unit.read(text) catch _ { fail Mistake.bad_unit }
+}

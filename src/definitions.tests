@@ -1,0 +1,35 @@
+fn equations(definitions: [Definition]) -> List<Text> {
+  definitions.map(each => "{each.place()}: {each.left.text()} = {each.right.text()}")
+}
+
+test "definitions are read with their lines, past comments and blank lines" {
+  definitions = Definitions.read("\u{feff}# Lengths\r\n\r\n12 in = ft  # exactly\r\nyd=3\tft")
+  expect equations(definitions.general) == ["line 3: 12 inch = 1 foot", "line 4: 1 yard = 3 foot"]
+}
+
+test "a product's sections are joined" {
+  definitions =
+    Definitions.read("[Oil #2] # thin\nbtl = 3/4 l\n[flour]\n[oil #2]\ndensity = .9 kg/l")
+  expect definitions.general.is_empty() and definitions.products.keys() == ["oil #2", "flour"]
+  expect equations(definitions.products.get("oil #2") else [])
+    == ["line 2: 1 bottle = 0.75 litre", "line 5: 1 litre = 0.9 kilogram"]
+}
+
+fn mistake_in(text: Str) -> Mistake? {
+  _ = Definitions.read("\n{text}") catch e {
+    expect e.line == 2
+    return e.mistake
+  }
+
+  none
+}
+
+test "each kind of mistake is reported with its line" {
+  expect mistake_in("foot 12 inch") == :no_equals
+  expect mistake_in(each("[]", "[oil", "[oil] case = 12 ea")) == :bad_heading
+  expect mistake_in(each("a = 0 kg", "a = -1 kg", "a = 1,000 g", "a = 12in", "0 a = kg"))
+    == :bad_number
+  expect mistake_in(each("a = 12", "a =", "= 1 kg", "a = 1 1/2 kg", "a = b = c")) == :bad_unit
+  expect mistake_in(each("a/b = 1 kg", "a^2 = 1 kg")) == :compound_name
+  expect mistake_in("density = 1 kg/l") == :general_density
+}
