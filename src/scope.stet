@@ -1,0 +1,213 @@
+// Derives the size of each unit from the base units, and refuses definitions that don't agree.
+//
+// The first usable definition of a unit gives its size. Then every definition is checked against
+// those sizes, so a unit may be defined any number of times, in any order.
+import ./chain { Chain, Contradiction, Link }
+import ./definitions { Definition }
+import ./fraction { Fraction }
+import ./measure { Dimension, Measure, TooLarge }
+import ./refusal { Reason, Refusal }
+import ./units { Amount, Unit }
+
+table Base | dimension: Dimension {
+  kilogram | Dimension { weight: 1 }
+  metre    | Dimension { length: 1 }
+  each     | Dimension { count: 1 }
+  second   | Dimension { time: 1 }
+}
+
+fn in_base_units(dimension: Dimension) -> Unit {
+  Unit.named(Base.kilogram.name, dimension.weight)
+    .times(Unit.named(Base.metre.name), dimension.length)
+    .times(Unit.named(Base.each.name), dimension.count)
+    .times(Unit.named(Base.second.name), dimension.time)
+}
+
+// The litre is built in, so that no file can make it a weight.
+fn litre() -> Definition {
+  Definition {
+    line: none,
+    text: "1000 litre = metre^3",
+    subject: :unit("litre"),
+    left: Amount { number: Fraction.whole(1000), unit: Unit.named("litre") },
+    right: Amount.one(Unit.named(Base.metre.name, 3)),
+  }
+}
+
+// A unit's `source` only names base units, and units of a lower rank.
+data Derived { measure: Measure, source: Definition, rank: Int }
+
+pub type Scope { derived: Map<Text, Derived> = Map() }
+
+pub data UnknownUnit { name: Text }
+
+pub fn Scope.general(definitions: [Definition]) -> Scope {
+  var scope = Scope {}
+  all = [litre()] + definitions
+  scope.derive(all)
+  scope.require_all_known(all)
+  for definition in all { scope.verify(definition) }
+  scope
+}
+
+fn Scope.find(self, name: Str) -> read Derived? { @derived.get(name) }
+
+fn Scope.knows(self, name: Str) -> Bool {
+  Base.from_name(name) is not none or @find(name) is not none
+}
+
+fn Scope.first_unknown(self, unit: Unit) -> Text? {
+  for name, _ in unit.powers {
+    if not @knows(name) { return name }
+  }
+
+  none
+}
+
+pub fn Scope.measure(self, unit: Unit) -> Measure {
+  var product = Measure.of(Fraction.whole(1))
+  for name, power in unit.powers {
+    if Base.from_name(name) is some(base) {
+      product = product.times(Measure.of(Fraction.whole(1), base.dimension), power)
+    } else {
+      derived = @find(name) else fail UnknownUnit { name }
+      product = product.times(derived.measure, power)
+    }
+  }
+
+  product
+}
+
+// Measures an amount whose units are all known.
+fn Scope.measure_known(self, amount: Amount) -> Measure {
+  unit = @measure(amount.unit) catch UnknownUnit(_) { panic("its units are known") }
+  unit.times(Measure.of(amount.number), 1)
+}
+
+fn refusal_of(definition: Definition, reason: Reason) -> Refusal { Refusal { definition, reason } }
+
+// Gives a size to each unit that can be reached from the base units.
+fn Scope.derive(edit self, definitions: [Definition]) {
+  var due = Deque<Int>(), waiting_for = Map<Text, List<Int>>()
+  for index in 0..definitions.size { due.push_back(index) }
+  while due.pop_front() is some(index) {
+    source = definitions[index]
+    :unit(name) = source.subject else continue
+    if @knows(name) { continue }
+    if @first_unknown(source.right.unit) is some(missing) {
+      waiting_for.get_or_insert(missing, []).push(index)
+      continue
+    }
+
+    measure = @measure_known(source.right).times(Measure.of(source.left.number), -1) catch _ {
+      fail refusal_of(source, :too_large)
+    }
+
+    @derived[name] = Derived { measure, source, rank: @derived.size }
+    for waiting in waiting_for.swap_remove(name) else [] { due.push_back(waiting) }
+  }
+}
+
+// A unit that's still unknown has no definition, or else rests on a circle of them.
+fn Scope.require_all_known(self, definitions: [Definition]) {
+  var stuck = Map<Text, Stuck>()
+  for definition in definitions {
+    if definition.subject is :unit(name) and not @knows(name) and not stuck.has(name) {
+      needs = @first_unknown(definition.right.unit) else panic("it would have been derived")
+      stuck[name] = Stuck { definition, needs }
+    }
+  }
+
+  for definition in definitions {
+    for name in definition.right.unit.powers.keys() + definition.left.unit.powers.keys() {
+      if not @knows(name) and not stuck.has(name) { fail refusal_of(definition, :undefined(name)) }
+    }
+  }
+
+  if not stuck.is_empty() { fail circle_in(stuck) }
+}
+
+// A unit's first definition, and an unknown unit that it needs.
+data Stuck { definition: Definition, needs: Text }
+
+// Each unit here needs another, so following them has to go round a circle.
+fn circle_in(stuck: Map<Text, Stuck>) -> Refusal {
+  var path = Map<Text, Stuck>(), name = stuck.keys()[0]
+  while not path.has(name) {
+    next = stuck.get(name) else panic("every unknown unit has a definition")
+    path[name] = next
+    name = next.needs
+  }
+
+  start = path.keys().find(name) else panic("it came up again")
+  circle = path.values().split_off(start)
+  closing = circle[circle.size - 1].definition
+  refusal_of(closing, follow_circle(name, circle) catch _ { :too_large })
+}
+
+fn follow_circle(start: Str, circle: [Stuck]) -> Reason {
+  var links = List<Link>(), power: measure.Power = 1
+  for stuck in circle {
+    links.push(Link { definition: stuck.definition, power })
+    power = measure.add_powers(0, stuck.definition.right.unit.power_of(stuck.needs), power)
+  }
+
+  chain = Chain.through(Unit.named(start), links)
+  if Contradiction.of(chain) is some(contradiction) {
+    :contradiction(contradiction)
+  } else {
+    :circular(chain)
+  }
+}
+
+fn Scope.verify(self, definition: Definition) {
+  reason = @objection_to(definition) catch _ { :too_large }
+  if reason is some(found) { fail refusal_of(definition, found) }
+}
+
+// Returns none if the definition's two sides are equal.
+fn Scope.objection_to(self, definition: Definition) -> Reason? {
+  gap = @measure_known(definition.ratio())
+  if gap.dimension == Dimension {} and gap.size.is_one() { return none }
+
+  links = @links_to_base_units([Link { definition, power: 1 }])
+  if gap.dimension == Dimension {} {
+    return :contradiction(
+      Contradiction.of(Chain.through(definition.left.unit, links))
+        else panic("the links multiply to the gap")
+    )
+  }
+
+  chain = Chain.through(in_base_units(@measure_known(definition.left).dimension), links)
+  if gap.dimension.differs_by_density(Dimension {}) {
+    :needs_density(chain)
+  } else {
+    :different_kinds(chain)
+  }
+}
+
+// Adds the definitions that cancel each derived unit of these links. Taking the highest rank first
+// lets the two sides meet as early as they can, so the chain has no definition that it doesn't
+// need.
+fn Scope.links_to_base_units(self, take links: List<Link>) -> List<Link> {
+  var rest = Unit.one()
+  for link in links { rest = rest.times(link.definition.ratio().unit, link.power) }
+  while @link_for_highest_rank(rest) is some(link) {
+    rest = rest.times(link.definition.ratio().unit, link.power)
+    links.push(link)
+  }
+
+  links
+}
+
+fn Scope.link_for_highest_rank(self, unit: Unit) -> Link? {
+  var link: Link? = none, highest = -1
+  for name, power in unit.powers {
+    if @find(name) is some(derived) and derived.rank > highest {
+      highest = derived.rank
+      link = Link { definition: derived.source, power }
+    }
+  }
+
+  link
+}
