@@ -5,7 +5,7 @@
 import ./chain { Chain, Contradiction, Link }
 import ./definitions { Definition }
 import ./fraction { Fraction }
-import ./measure { Dimension, Measure, TooLarge }
+import ./measure { Bridged, Bridges, Density, Dimension, Measure, Piece }
 import ./refusal { Reason, Refusal }
 import ./units { Amount, Unit }
 
@@ -37,20 +37,68 @@ fn litre() -> Definition {
 // A unit's `source` only names base units, and units of a lower rank.
 data Derived { measure: Measure, source: Definition, rank: Int }
 
-pub type Scope { derived: Map<Text, Derived> = Map() }
+// The units that apply to one product, or else to all of them.
+pub type Scope {
+  inherited: Frozen<Map<Text, Derived>> = Frozen.of(Map()),
+  derived: Map<Text, Derived> = Map(),
+  pub readonly bridges: Bridges = Bridges {},
+  piece_source: Definition? = none,
+  density_source: Definition? = none,
+}
 
 pub data UnknownUnit { name: Text }
 
 pub fn Scope.general(definitions: [Definition]) -> Scope {
+  claim if succeeds {
+    result.bridges.density is none and result.bridges.piece is none
+  }
+
   var scope = Scope {}
   all = [litre()] + definitions
   scope.derive(all)
   scope.require_all_known(all)
   for definition in all { scope.verify(definition) }
+  Scope { inherited: Frozen.of(scope.derived) }
+}
+
+// Adds one product's definitions to the general ones, which they have to agree with.
+pub fn Scope.for_product(general: Scope, definitions: [Definition]) -> Scope {
+  // A density is never inferred, as from a drum's weight and its volume.
+  claim if succeeds and result.bridges.density is not none {
+    definitions.any(definition => definition.subject is :density)
+  }
+
+  var scope = Scope { inherited: general.inherited }
+  scope.derive(definitions)
+  scope.require_all_known(definitions)
+  for definition in definitions { scope.take_bridge_from(definition) }
+  for definition in definitions { scope.verify(definition) }
   scope
 }
 
-fn Scope.find(self, name: Str) -> read Derived? { @derived.get(name) }
+// The first density line gives the density. The first definition that has a count on just one side,
+// as in "dozen = 684 g", gives the size of a piece.
+fn Scope.take_bridge_from(edit self, definition: Definition) {
+  claim definition.subject is :density or @bridges.density == old @bridges.density
+
+  ratio = @measure_known(definition.ratio()) catch _ { fail refusal_of(definition, :too_large) }
+  if definition.subject is :density {
+    density = Density.of(ratio) else fail refusal_of(definition, :not_a_density)
+    if @bridges.density is none {
+      @bridges.density = density
+      @density_source = definition
+    }
+  } else if @bridges.piece is none and Piece.of(ratio) is some(piece) {
+    @bridges.piece = piece
+    @piece_source = definition
+  }
+}
+
+pub fn Scope.convert(self, quantity: Fraction, source: Unit, target: Unit) -> Fraction {
+  @bridges.convert(quantity, @measure(source), @measure(target))
+}
+
+fn Scope.find(self, name: Str) -> read Derived? { @derived.get(name) else @inherited.get(name) }
 
 fn Scope.knows(self, name: Str) -> Bool {
   Base.from_name(name) is not none or @find(name) is not none
@@ -64,7 +112,7 @@ fn Scope.first_unknown(self, unit: Unit) -> Text? {
   none
 }
 
-pub fn Scope.measure(self, unit: Unit) -> Measure {
+fn Scope.measure(self, unit: Unit) -> Measure {
   var product = Measure.of(Fraction.whole(1))
   for name, power in unit.powers {
     if Base.from_name(name) is some(base) {
@@ -103,7 +151,7 @@ fn Scope.derive(edit self, definitions: [Definition]) {
       fail refusal_of(source, :too_large)
     }
 
-    @derived[name] = Derived { measure, source, rank: @derived.size }
+    @derived[name] = Derived { measure, source, rank: @inherited.size + @derived.size }
     for waiting in waiting_for.swap_remove(name) else [] { due.push_back(waiting) }
   }
 }
@@ -167,10 +215,11 @@ fn Scope.verify(self, definition: Definition) {
 
 // Returns none if the definition's two sides are equal.
 fn Scope.objection_to(self, definition: Definition) -> Reason? {
-  gap = @measure_known(definition.ratio())
+  bridged = @bridges.cross(@measure_known(definition.ratio()))
+  gap = bridged.measure
   if gap.dimension == Dimension {} and gap.size.is_one() { return none }
 
-  links = @links_to_base_units([Link { definition, power: 1 }])
+  links = @links_to_base_units([Link { definition, power: 1 }] + @links_across(bridged))
   if gap.dimension == Dimension {} {
     return :contradiction(
       Contradiction.of(Chain.through(definition.left.unit, links))
@@ -178,12 +227,27 @@ fn Scope.objection_to(self, definition: Definition) -> Reason? {
     )
   }
 
-  chain = Chain.through(in_base_units(@measure_known(definition.left).dimension), links)
+  left = @bridges.cross(@measure_known(definition.left)).measure
+  chain = Chain.through(in_base_units(left.dimension), links)
   if gap.dimension.differs_by_density(Dimension {}) {
     :needs_density(chain)
   } else {
     :different_kinds(chain)
   }
+}
+
+// The definitions of the bridges that were crossed.
+fn Scope.links_across(self, bridged: Bridged) -> List<Link> {
+  var links = List<Link>()
+  if @piece_source is some(definition) and bridged.piece_power != 0 {
+    links.push(Link { definition, power: bridged.piece_power })
+  }
+
+  if @density_source is some(definition) and bridged.density_power != 0 {
+    links.push(Link { definition, power: bridged.density_power })
+  }
+
+  links
 }
 
 // Adds the definitions that cancel each derived unit of these links. Taking the highest rank first

@@ -21,7 +21,7 @@ pub fn Unit.power_of(self, name: Str) -> Power { @powers.get(name) else 0 }
 
 // Returns `self * other^power`.
 pub fn Unit.times(self, other: Unit, power: Power) -> Unit {
-  var powers = @powers
+  var powers = copy @powers
   for name, factor in other.powers {
     powers[name] = measure.add_powers(@power_of(name), factor, power)
   }

@@ -1,0 +1,53 @@
+// All the units of a file whose definitions agree.
+import ./definitions { Definitions }
+import ./fraction { Fraction }
+import ./measure
+import ./scope { Scope }
+import ./units { Unit }
+
+pub type Catalog { general: Scope, products: Map<Text, Scope> }
+  // There's no density but a product's own.
+  claim @general.bridges.density is none
+
+pub fn Catalog.of(definitions: Definitions) -> Catalog {
+  general = Scope.general(definitions.general)
+  var products = Map<Text, Scope>()
+  for name, own in definitions.products { products[name] = Scope.for_product(general, own) }
+  Catalog { general, products }
+}
+
+// A product that has no definitions of its own gets the general ones.
+fn Catalog.scope_for(self, product: Str) -> read Scope {
+  @products.get(units.plain_name(product)) else @general
+}
+
+pub type Obstacle =
+  | not_a_unit(Text)
+  | unknown_unit(Text)
+  | needs_density
+  | different_kinds
+  | too_large
+
+pub fn Obstacle.text(self) -> Text {
+  match self {
+    :not_a_unit(text) => "\"{text}\" isn't a unit"
+    :unknown_unit(name) => "nothing defines \"{name}\""
+    :needs_density => "needs the product's density"
+    :different_kinds => "different kinds of unit"
+    :too_large => "too large to work with"
+  }
+}
+
+// The units are as people write them. An empty product stands for no product.
+pub fn Catalog.convert(self, quantity: Fraction, source: Str, target: Str, product: Str) -> Fraction
+    fails Obstacle {
+  @scope_for(product).convert(quantity, Unit.read(source), Unit.read(target)) catch e {
+    fail match e {
+      units.NotAUnit(bad) => Obstacle.not_a_unit(bad.text)
+      scope.UnknownUnit(unknown) => Obstacle.unknown_unit(unknown.name)
+      measure.Mismatch(:needs_density) => Obstacle.needs_density
+      measure.Mismatch(:different_kinds) => Obstacle.different_kinds
+      measure.TooLarge(_) => Obstacle.too_large
+    }
+  }
+}
