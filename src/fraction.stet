@@ -151,20 +151,6 @@ pub fn Fraction.bit_length(self) -> Int {
   max(@numerator.magnitude.bit_length(), @denominator.magnitude.bit_length())
 }
 
-// Reads a number such as 12, -0.25, .5 or 1/3.
-pub fn Fraction.read(text: Str) -> Fraction? {
-  unsigned = text.trim_prefix("-")
-  (above, below) = unsigned.cut('/')
-  var number = try read_decimal(above)
-  if below is some(digits) {
-    divisor = try read_decimal(digits)
-    if divisor.is_zero() { return none }
-    number = number.over(divisor)
-  }
-
-  if text.starts_with("-") { Fraction.whole(0).minus(number) } else { number }
-}
-
 fn read_decimal(text: Str) -> Fraction? {
   (whole, after_point) = text.cut('.')
   decimals = after_point else ""
@@ -221,4 +207,26 @@ pub fn Fraction.exact(self) -> Text {
   // A decimal that ends has no more places than its denominator has bits.
   places = @denominator.magnitude.bit_length()
   if @rounded(places) == self { @decimal(places) } else { "{@numerator}/{@denominator}" }
+}
+
+pub Fraction is Shown {
+  fn text(self) -> Text { @exact() }
+}
+
+pub Fraction is FromText {
+  misfit = "must be a number, such as 12, 0.25 or 1/3"
+
+  // Reads a number such as 12, -0.25, .5 or 1/3.
+  fn read(text: Str) -> Fraction? {
+    unsigned = text.trim_prefix("-")
+    (above, below) = unsigned.cut('/')
+    var number = try read_decimal(above)
+    if below is some(digits) {
+      divisor = try read_decimal(digits)
+      if divisor.is_zero() { return none }
+      number = number.over(divisor)
+    }
+
+    if text.starts_with("-") { Fraction.whole(0).minus(number) } else { number }
+  }
 }
