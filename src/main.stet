@@ -6,6 +6,7 @@ import io
 import ./catalog { Catalog }
 import ./definitions { Definitions }
 import ./fraction { Fraction }
+import ./pairs { Pair }
 import ./units { Unit }
 
 // Converts units exactly, and finds the mistakes in the old table of factors.
@@ -15,16 +16,28 @@ data Options {
 }
 
 type Command =
-  | check                                                       // check that the definitions agree
+  | check  // check that the definitions agree
   | convert(quantity: Fraction, from: Text, to: Text, Convert)  // convert a quantity
+  | compare(Audit)  // compare each old factor with the exact one
 
 data Convert {
   product: Text = "",  // use this product's packs and density
   places: u8 = 6,      // decimal places to display
 }
 
+data Audit {
+  tolerance: Tolerance?,  // the largest error that's put down to rounding (default 0.1)
+}
+
+type Tolerance = Fraction where it.is_zero() or it.is_positive(), "can't be negative"
+
+fn Audit.percent(self) -> Fraction { @tolerance else Fraction.whole(1).over(Fraction.whole(10)) }
+
 Options is cli.Cli { units as "--units FILE", command as "COMMAND" }
 Convert is cli.Cli { product as "--product NAME" }
+Audit is cli.Cli { tolerance as "--tolerance PERCENT" }
+
+data Output { text: Text, has_problems: Bool = false }
 
 // Each way that a run can fail holds the message for the user.
 type Failure = refused(Text) | bad_input(Text)
@@ -58,14 +71,31 @@ fn full_name(unit: Str) -> Text {
   Unit.read(unit).text() catch _ { panic("it was just converted") }
 }
 
-fn run(options: Options) -> Text {
+fn load_pairs() -> List<Pair> {
+  pairs.old_pairs() catch pairs.BadFactor { entry } {
+    pair = "{entry.product} {entry.source} to {entry.target}"
+    fail Failure.bad_input("the old factor for {pair.trim()} isn't a number above 0")
+  }
+}
+
+fn compare(catalog: Catalog, audit: Audit) -> Output {
+  comparisons = pairs.compare(load_pairs(), catalog, audit.percent())
+  Output {
+    text: pairs.report(comparisons),
+    has_problems: comparisons.any(each => each.is_problem()),
+  }
+}
+
+fn run(options: Options) -> Output {
   match options.command {
     :check => {
       _ = load_catalog(options.units)
-      "The definitions agree.\n"
+      Output { text: "The definitions agree.\n" }
     }
-    :convert(quantity, from, to, how) =>
-      convert(load_catalog(options.units), quantity, from, to, how)
+    :convert(quantity, from, to, how) => Output {
+      text: convert(load_catalog(options.units), quantity, from, to, how),
+    }
+    :compare(audit) => compare(load_catalog(options.units), audit)
   }
 }
 
@@ -83,9 +113,9 @@ fn main() -> u8 {
     }
   }
 
-  io.with_stdout(add => add(output)) catch e {
+  io.with_stdout(add => add(output.text)) catch e {
     return report_error(3, "the output is incomplete: {e}")
   }
 
-  0
+  if output.has_problems { 1 } else { 0 }
 }

@@ -74,3 +74,13 @@ test "a reader that goes away ends the tool with 141" with scenarios {
     expect process.wait_for_exit(1m) == 141
   })
 }
+
+test "every pair of the real old table is compared" with scenarios {
+  with_tool(() => {
+    result = run_command("compare")
+    expect result.exit_code == 1
+    expect result.stdout.ends_with("\n49 pairs: 8 wrong, 7 rounding, 33 exact, 1 refused\n")
+    expect run_command("compare --tolerance 0").stdout.contains("15 wrong, 0 rounding")
+    expect run_command("compare --tolerance -1").exit_code == 2
+  })
+}

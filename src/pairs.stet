@@ -1,0 +1,73 @@
+// The old table's pairs, and how each compares with the exact factor.
+import unicode
+import ./catalog { Catalog, Obstacle }
+import ./drift { Drift, Verdict }
+import ./fraction { Fraction }
+import ./old_table { Entry, OldTable }
+
+pub type Factor = Fraction where it.is_positive()
+
+// An entry of the old table. The product is empty in a general one.
+pub data Pair { product: Text, source: Text, target: Text, factor: Factor }
+
+pub data BadFactor { entry: Entry }
+
+pub fn old_pairs() -> List<Pair> {
+  var pairs = List<Pair>()
+  for entry in OldTable.entries() {
+    number = Fraction.read(entry.factor) else fail BadFactor { entry }
+    factor = Factor.of(number) else fail BadFactor { entry }
+    pairs.push(Pair { product: entry.product, source: entry.source, target: entry.target, factor })
+  }
+
+  pairs
+}
+
+pub type Outcome = compared(exact: Fraction, drift: Drift, verdict: Verdict) | refused(Obstacle)
+
+pub data Comparison { pair: Pair, outcome: Outcome }
+
+pub fn compare(pairs: [Pair], catalog: Catalog, tolerance: Fraction) -> List<Comparison> {
+  // No pair is left out, even if it can't be converted.
+  claim result.size == pairs.size and every at, pair in pairs { result[at].pair == pair }
+
+  pairs.map(pair => Comparison { pair, outcome: outcome_of(pair, catalog, tolerance) })
+}
+
+fn outcome_of(pair: Pair, catalog: Catalog, tolerance: Fraction) -> Outcome {
+  exact = catalog.convert(
+    Fraction.whole(1),
+    pair.source,
+    pair.target,
+    pair.product,
+  ) catch obstacle {
+    return :refused(obstacle)
+  }
+
+  drift = Drift.between(pair.factor, exact)
+  :compared(exact, drift, drift.verdict(tolerance))
+}
+
+pub fn Comparison.is_problem(self) -> Bool { @outcome is :refused(_) | :compared(_, _, :wrong) }
+
+fn Comparison.row(self) -> List<Text> {
+  cells: List<Text> = match @outcome {
+    :compared(exact, drift, verdict) => [exact.significant(10), drift.text(), verdict.name]
+    :refused(obstacle) => ["", "", "refused: {obstacle.text()}"]
+  }
+
+  [@pair.product, @pair.source, @pair.target, @pair.factor.exact()] + cells
+}
+
+pub fn report(comparisons: [Comparison]) -> Text {
+  header: List<Text> = ["product", "from", "to", "old", "new", "old is off", "verdict"]
+  rows = [header] + comparisons.map(comparison => comparison.row())
+  counts = Verdict.all.map(verdict => {
+    count = comparisons.count(each => each.outcome is :compared(_, _, found) and found == verdict)
+    "{count} {verdict.name}"
+  })
+
+  refused = comparisons.count(each => each.outcome is :refused(_))
+  listing = unicode.format_table(rows, [:left, :left, :left, :right, :right, :right])
+  "{listing}\n{comparisons.size.with_noun("pair", "pairs")}: {counts.join(", ")}, {refused} refused\n"
+}
