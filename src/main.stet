@@ -6,6 +6,7 @@ import io
 import ./catalog { Catalog }
 import ./definitions { Definitions }
 import ./fraction { Fraction }
+import ./loops
 import ./pairs { Pair }
 import ./units { Unit }
 
@@ -19,6 +20,7 @@ type Command =
   | check  // check that the definitions agree
   | convert(quantity: Fraction, from: Text, to: Text, Convert)  // convert a quantity
   | compare(Audit)  // compare each old factor with the exact one
+  | loops(Audit)  // show the chains of old conversions that fail to return to their start
 
 data Convert {
   product: Text = "",  // use this product's packs and density
@@ -86,6 +88,14 @@ fn compare(catalog: Catalog, audit: Audit) -> Output {
   }
 }
 
+fn find_loops(audit: Audit) -> Output {
+  failing = loops.failing(load_pairs())
+  Output {
+    text: loops.report(failing, audit.percent()),
+    has_problems: failing.any(each => each.is_problem(audit.percent())),
+  }
+}
+
 fn run(options: Options) -> Output {
   match options.command {
     :check => {
@@ -96,6 +106,7 @@ fn run(options: Options) -> Output {
       text: convert(load_catalog(options.units), quantity, from, to, how),
     }
     :compare(audit) => compare(load_catalog(options.units), audit)
+    :loops(audit) => find_loops(audit)
   }
 }
 

@@ -84,3 +84,13 @@ test "every pair of the real old table is compared" with scenarios {
     expect run_command("compare --tolerance -1").exit_code == 2
   })
 }
+
+test "loops need no definitions, and only fail the run beyond the tolerance" with scenarios {
+  scenarios.run(main, autostart: false, () => {
+    result = run_command("loops")
+    expect result.exit_code == 1
+      and result.stdout.ends_with("10 failing loops: 9 wrong, 1 rounding\n")
+    expect result.stdout.starts_with("1 case of copy paper comes back off by -50% (wrong)\n")
+    expect run_command("loops --tolerance 50").exit_code == 0
+  })
+}
