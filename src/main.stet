@@ -7,6 +7,7 @@ import ./catalog { Catalog }
 import ./definitions { Definitions }
 import ./fraction { Fraction }
 import ./loops
+import ./orders
 import ./pairs { Pair }
 import ./units { Unit }
 
@@ -21,6 +22,7 @@ type Command =
   | convert(quantity: Fraction, from: Text, to: Text, Convert)  // convert a quantity
   | compare(Audit)  // compare each old factor with the exact one
   | loops(Audit)  // show the chains of old conversions that fail to return to their start
+  | orders(file: cli.File, Audit)  // convert a CSV of past orders the old way and the new
 
 data Convert {
   product: Text = "",  // use this product's packs and density
@@ -96,6 +98,13 @@ fn find_loops(audit: Audit) -> Output {
   }
 }
 
+fn reconvert(catalog: Catalog, file: cli.File, audit: Audit) -> Output {
+  text = read_file(file.path())
+  past = orders.read(text) catch e { fail Failure.bad_input("{file.text()}: {e}") }
+  results = orders.reconvert(past, catalog, audit.percent())
+  Output { text: orders.report(results), has_problems: results.any(each => each.is_problem()) }
+}
+
 fn run(options: Options) -> Output {
   match options.command {
     :check => {
@@ -107,6 +116,7 @@ fn run(options: Options) -> Output {
     }
     :compare(audit) => compare(load_catalog(options.units), audit)
     :loops(audit) => find_loops(audit)
+    :orders(file, audit) => reconvert(load_catalog(options.units), file, audit)
   }
 }
 

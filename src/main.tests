@@ -94,3 +94,19 @@ test "loops need no definitions, and only fail the run beyond the tolerance" wit
     expect run_command("loops --tolerance 50").exit_code == 0
   })
 }
+
+const sample_orders: [u8] = embed "../examples/orders.csv"
+
+test "past orders are reconverted, and the exit code says whether any needs a look" with scenarios {
+  with_tool(() => {
+    write_file("sample.csv", sample_orders)
+    result = run_command("orders sample.csv")
+    expect result.exit_code == 1
+    expect result.stdout.ends_with("533.69 overcharged, 1157.82 undercharged, net -624.13\n")
+
+    write_file("good.csv", "order,quantity,from,to\nA,3,dz,ea\n")
+    expect run_command("orders good.csv").exit_code == 0
+    write_file("bad.csv", "order,quantity,from\nA,3,dz\n")
+    expect run_command("orders bad.csv").exit_code == 2
+  })
+}

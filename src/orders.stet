@@ -1,0 +1,130 @@
+// Converts past orders again, by the old module and by the definitions, to show the effect.
+import csv
+import unicode
+import ./catalog { Catalog, Obstacle }
+import ./drift { Drift, Verdict }
+import ./fraction { Fraction }
+import ./old_table { Answer, OldTable, Request }
+
+// The price is for one of the unit that the order was converted to.
+pub data Order {
+  id: Text,
+  product: Text = "",
+  quantity: Fraction,
+  source: Text,
+  target: Text,
+  price: Fraction? = none,
+}
+
+Order is csv.Csv { id as "order", source as "from", target as "to" }
+
+pub fn read(text: Str) -> List<Order> {
+  options = csv.RecordOptions { allow_missing: ["product", "price"], trim_cells: true }
+  csv.decode<Order>(text, ',', options)
+}
+
+pub type Outcome =
+  | compared(before: Fraction, after: Fraction, verdict: Verdict)
+  | no_old_answer(after: Fraction, reason: Text)
+  | refused(before: Fraction?, obstacle: Obstacle)
+
+pub data Reconversion { order: Order, outcome: Outcome }
+
+pub fn reconvert(orders: [Order], catalog: Catalog, tolerance: Fraction) -> List<Reconversion> {
+  // No order is left out, even if it can't be converted.
+  claim result.size == orders.size and every at, order in orders { result[at].order == order }
+
+  orders.map(order => Reconversion { order, outcome: outcome_of(order, catalog, tolerance) })
+}
+
+fn outcome_of(order: Order, catalog: Catalog, tolerance: Fraction) -> Outcome {
+  after = catalog.convert(
+    order.quantity, order.source, order.target, order.product,
+  ) catch obstacle {
+    return :refused(old_quantity(order) catch _ { none }, obstacle)
+  }
+
+  before = old_quantity(order) catch e { return :no_old_answer(after, e.reason) }
+
+  // Only a quantity of 0 converts to 0, and the old module gets that right.
+  verdict: Verdict = if after.is_zero() {
+    :exact
+  } else {
+    Drift.between(before, after).verdict(tolerance)
+  }
+
+  :compared(before, after, verdict)
+}
+
+data NoOldAnswer { reason: Text }
+
+fn old_quantity(order: Order) -> Fraction {
+  request = Request {
+    product: order.product,
+    quantity: order.quantity.exact(),
+    source: order.source,
+    target: order.target,
+  }
+
+  match OldTable.convert(request) {
+    :converted(digits) => Fraction.read(digits) else panic("the glue writes a plain decimal")
+    :unknown_unit => fail NoOldAnswer { reason: "the old module doesn't know the unit" }
+    :no_factor => fail NoOldAnswer { reason: "the old module has no factor" }
+    :out_of_range => fail NoOldAnswer { reason: "too large for the old module" }
+  }
+}
+
+pub fn Reconversion.is_problem(self) -> Bool { @outcome is not :compared(_, _, :exact | :rounding) }
+
+const quantity_digits = 9
+const money_places = 2
+
+// How much more the old quantity cost. Each order is rounded, so that the column adds up.
+fn Reconversion.overcharge(self) -> Fraction? {
+  :compared(before, after, _) = @outcome else return none
+  before.minus(after).times(try @order.price).rounded(money_places)
+}
+
+fn shown(quantity: Fraction?) -> Text { quantity?.significant(quantity_digits) else "" }
+
+fn Reconversion.row(self) -> List<Text> {
+  overcharge = @overcharge()?.fixed(money_places) else ""
+  cells: List<Text> = match @outcome {
+    :compared(before, after, verdict) => [shown(before), shown(after), overcharge, verdict.name]
+    :no_old_answer(after, reason) => ["", shown(after), "", "not compared: {reason}"]
+    :refused(before, obstacle) => [shown(before), "", "", "refused: {obstacle.text()}"]
+  }
+
+  [@order.id, @order.product, "{@order.quantity} {@order.source}", @order.target] + cells
+}
+
+fn count_line(results: [Reconversion]) -> Text {
+  counts = Verdict.all.map(verdict => {
+    count = results.count(each => each.outcome is :compared(_, _, found) and found == verdict)
+    "{count} {verdict.name}"
+  })
+
+  refused = results.count(each => each.outcome is :refused(_, _))
+  unanswered = results.count(each => each.outcome is :no_old_answer(_, _))
+  "{results.size.with_noun("order", "orders")}: {counts.join(", ")}, {refused} refused, {unanswered} not compared\n"
+}
+
+fn cost_line(results: [Reconversion]) -> Text {
+  overcharges = results.filter_map(each => each.overcharge())
+  if overcharges.is_empty() { return "" }
+  var over = Fraction.whole(0), under = Fraction.whole(0)
+  for amount in overcharges {
+    if amount.is_positive() { over = over.plus(amount) } else { under = under.minus(amount) }
+  }
+
+  totals = "{over.fixed(money_places)} overcharged, {under.fixed(money_places)} undercharged"
+  priced = overcharges.size.with_noun("order", "orders")
+  "{priced} priced and compared: {totals}, net {over.minus(under).fixed(money_places)}\n"
+}
+
+pub fn report(results: [Reconversion]) -> Text {
+  header: List<Text> = ["order", "product", "ordered", "to", "old", "new", "overcharge", "verdict"]
+  rows = [header] + results.map(each => each.row())
+  listing = unicode.format_table(rows, [:left, :left, :left, :left, :right, :right, :right])
+  "{listing}\n{count_line(results)}{cost_line(results)}"
+}
