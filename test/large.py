@@ -1,0 +1,58 @@
+#!/usr/bin/env python3
+"""Runs the built program, $PROGRAM, on large inputs, and checks it against Python's fractions."""
+import os
+import subprocess
+from fractions import Fraction
+from pathlib import Path
+
+PRODUCTS = 10_000
+ORDERS = 100_000
+CHAIN = 5_000
+POUND = Fraction("0.45359237")
+
+
+def run(*arguments, exit_code):
+    done = subprocess.run([os.environ["PROGRAM"], *arguments], capture_output=True, text=True)
+    assert done.returncode == exit_code, (arguments, done.returncode, done.stderr[:500])
+    return done
+
+
+def density(product):
+    return Fraction(700 + product, 1000)
+
+
+def check_many_orders():
+    sections = (f"[p{n}]\ndensity = {density(n)} kg/l\ndrum = 200 l\n" for n in range(PRODUCTS))
+    Path("units.txt").write_text("lb = 0.45359237 kg\n" + "".join(sections))
+    rows = (f"{n},p{n % PRODUCTS},{n},l,kg,0.25\n" for n in range(ORDERS))
+    Path("orders.csv").write_text("order,product,quantity,from,to,price\n" + "".join(rows))
+
+    # The old table takes a litre of any of these for a kilogram.
+    net_cents = 0
+    for n in range(ORDERS):
+        cents = (n - n * density(n % PRODUCTS)) * 25
+        net_cents += int(cents + Fraction(1 if cents > 0 else -1, 2))
+
+    lines = run("orders", "orders.csv", exit_code=1).stdout.splitlines()
+    assert [line.split()[0] for line in lines[1:-3]] == [str(n) for n in range(ORDERS)]
+    assert Fraction(lines[-1].split()[-1]) == Fraction(net_cents, 100), lines[-1]
+
+    pounds = run("convert", "7", "drums", "lb", "--product", "p9999", exit_code=0).stdout
+    assert pounds.endswith(f"(exactly {7 * 200 * density(9999) / POUND})\n"), pounds
+
+
+def check_long_loop():
+    # Each unit comes before the one that it needs.
+    links = (f"u{n} = {n + 1}/{n} u{n - 1}\n" for n in range(CHAIN, 0, -1))
+    agreeing = "".join(links) + "u0 = kg\n"
+    Path("units.txt").write_text(agreeing + f"u{CHAIN} = {CHAIN + 1} kg\n")
+    run("check", exit_code=0)
+
+    Path("units.txt").write_text(agreeing + f"kg = 1/{CHAIN} u{CHAIN}\n")
+    lines = run("check", exit_code=1).stderr.splitlines()
+    assert len(lines) == CHAIN + 4, len(lines)
+    assert lines[-1].split()[:3] == ["=", "1.0002", "kilogram"], lines[-1]
+
+
+check_many_orders()
+check_long_loop()
