@@ -43,6 +43,11 @@ test "no pack or piece stands in for a density" {
   expect refusal_text("[oil]\n{packs}\ndensity = 916 g/l") == "accepted"
 }
 
+test "a product can't make a volume a weight, even by way of its pieces" {
+  lines = each("gal = 12 lb", "gal = 4 ea\nea = 3 lb")
+  expect refusal_text("[honey]\n{lines}") == "line 6: the gallon has to be defined as a volume"
+}
+
 test "a loop may pass through a density" {
   expect refusal_text("[oil]\ndensity = 900 g/l\ndrum = 200 l\ndrum = 190 kg") == """
     line 8: these definitions contradict each other

@@ -8,6 +8,8 @@ pub type Reason =
   | different_kinds(Chain)
   | circular(Chain)
   | undefined(Text)
+  | not_a_weight(Text)
+  | not_a_volume(Text)
   | not_a_density
   | too_large
 
@@ -21,6 +23,8 @@ pub fn Refusal.text(self) -> Text {
     :different_kinds(chain) => "this equates different kinds of unit\n{chain.text()}"
     :circular(chain) => "these definitions never reach a base unit\n{chain.text()}"
     :undefined(name) => "nothing defines \"{name}\""
+    :not_a_weight(name) => "the {name} has to be defined as a weight"
+    :not_a_volume(name) => "the {name} has to be defined as a volume"
     :not_a_density => "a density is a weight over a volume, as in 0.916 kg/l"
     :too_large => "its numbers or powers grow too large to work with"
   }

@@ -23,7 +23,14 @@ fn in_base_units(dimension: Dimension) -> Unit {
     .times(Unit.named(Base.second.name), dimension.time)
 }
 
-// The litre is built in, so that no file can make it a weight.
+// The old module's weights and volumes. If "gallon = 8.34 lb" were the gallon's only definition, it
+// would contradict nothing, and gallons would convert to pounds with no density.
+const weight_names: List<Text> = ["gram", "tonne", "pound", "ounce", "ton", "hundredweight"]
+
+const volume_names: List<Text> = [
+  "millilitre", "cubic metre", "cubic foot", "gallon", "quart", "pint", "fluid ounce",
+]
+
 fn litre() -> Definition {
   Definition {
     line: none,
@@ -58,6 +65,7 @@ pub fn Scope.general(definitions: [Definition]) -> Scope {
   scope.derive(all)
   scope.require_all_known(all)
   for definition in all { scope.verify(definition) }
+  scope.verify_kinds()
   Scope { inherited: Frozen.of(scope.derived) }
 }
 
@@ -73,6 +81,7 @@ pub fn Scope.for_product(general: Scope, definitions: [Definition]) -> Scope {
   scope.require_all_known(definitions)
   for definition in definitions { scope.take_bridge_from(definition) }
   for definition in definitions { scope.verify(definition) }
+  scope.verify_kinds()
   scope
 }
 
@@ -211,6 +220,24 @@ fn follow_circle(start: Str, circle: [Stuck]) -> Reason {
 fn Scope.verify(self, definition: Definition) {
   reason = @objection_to(definition) catch _ { :too_large }
   if reason is some(found) { fail refusal_of(definition, found) }
+}
+
+fn Scope.verify_kinds(self) {
+  for name in weight_names {
+    @verify_kind(name, Dimension { weight: 1 }, :not_a_weight(name))
+  }
+
+  for name in volume_names {
+    @verify_kind(name, Dimension { length: 3 }, :not_a_volume(name))
+  }
+}
+
+fn Scope.verify_kind(self, name: Str, kind: Dimension, reason: Reason) {
+  derived = @derived.get(name) else return
+  one = Fraction.whole(1)
+  _ = @bridges.convert(one, derived.measure, Measure.of(one, kind)) catch e {
+    fail refusal_of(derived.source, if e is measure.TooLarge(_) { :too_large } else { reason })
+  }
 }
 
 // Returns none if the definition's two sides are equal.

@@ -1,5 +1,6 @@
 import ./definitions { Definitions }
 import ./helpers { number }
+import ./old_table { OldTable }
 
 fn scope_of(text: Str) -> Scope { Scope.general(Definitions.read(text).general) }
 
@@ -69,4 +70,10 @@ test "powers of powers are refused before they fill the memory" {
   expect refusal_text(
     each("a = m^1000\nb = a^2", "a = 3 m/m\nb = a^1000\nc = b^1000", "a = b^999\nb = c^999\nc = a")
   ).ends_with("too large to work with")
+}
+
+test "a familiar weight or volume can't be defined as anything else" {
+  expect refusal_text("gal = 3.78 kg") == "line 1: the gallon has to be defined as a volume"
+  expect refusal_text("oz = 0.03 l") == "line 1: the ounce has to be defined as a weight"
+  for name in weight_names + volume_names { expect OldTable.resolve(name) == name }
 }
