@@ -74,7 +74,8 @@ pub fn read_name(text: Str) -> Text? {
     return none
   }
 
-  name
+  // Names are repeated in messages, where an escape code would reach the terminal.
+  if name.char_list().any(char => char.is_unsafe_to_print()) { none } else { name }
 }
 
 const operators = ascii_set("*/^=")

@@ -24,3 +24,7 @@ test "malformed units are refused" {
 
   expect Unit.read("m^1000*m") fails measure.TooLarge {}
 }
+
+test "a name can't hold a control character" {
+  expect Unit.read("\x1b[31mbox") fails NotAUnit { .. }
+}
