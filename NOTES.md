@@ -17,3 +17,24 @@
 5. Every old pair and every past order is in its report, even one that can't be converted.
 6. Every loop that's shown is a real chain of old conversions that fails to return to its start, and
    if the old table has such a chain, at least one is shown.
+
+## Other rules
+- A product adds to the general definitions and can't override them. So a pack whose size varies,
+  such as the case, is defined only under products.
+- A product with no section of its own uses the general definitions. Names ignore case.
+- A product's definition with a count on one side only, such as `tray = 30 each` beside
+  `tray = 1710 g`, gives the size of a piece.
+- The old module's weights and volumes have to be defined as weights and volumes. A name that the old
+  module doesn't know is whatever its definitions make it, and has no plural.
+- `a/b*c` is read from left to right. An abbreviation with a slash, such as c/s, only works alone.
+- A file with any fault converts nothing, and only the first fault that's found is reported. A unit
+  that's undefined, or defined only in a circle, is found before other contradictions.
+- A unit is refused as too large if it has a power beyond 1,000, or needs a number of more than
+  about 20,000 digits. Quantities have no limit, and may be zero or negative.
+- Display rounds a half away from zero. Each order's overcharge is rounded to two places before
+  they're added up, and all prices are taken to be in one currency.
+- An order's old quantity is what the old module returns today, to 15 significant digits.
+- An old factor that isn't a number above 0 stops `compare` and `loops`, and a malformed row stops
+  `orders`.
+- A loop follows the old module: a product's pair comes before a general one, and a pair with no
+  opposite is reversed by dividing. A general loop isn't repeated for each product.
