@@ -32,24 +32,19 @@ pub fn Unit.times(self, other: Unit, power: Power) -> Unit {
 
 // What's above the line, as the pound is in pound/gallon.
 pub fn Unit.above(self) -> Unit {
-  Unit {
-    powers: Map.of_pairs(@powers.filter_map((name, power) => if power > 0 {
-      (name, power)
-    } else {
-      none
-    })),
-  }
+  var powers = copy @powers
+  powers.retain((_, power) => power > 0)
+  Unit { powers }
 }
 
 // What's below the line, with positive powers.
 pub fn Unit.below(self) -> Unit {
-  Unit {
-    powers: Map.of_pairs(@powers.filter_map((name, power) => if power < 0 {
-      (name, -power)
-    } else {
-      none
-    })),
+  var below = Unit {}
+  for name, power in @powers {
+    if power < 0 { below.powers[name] = -power }
   }
+
+  below
 }
 
 fn factor_text(name: Str, power: Int) -> Text {
