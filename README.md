@@ -37,6 +37,7 @@ a file that can't be read, and 3 if output was lost.
 ## Definitions
     pound = 0.45359237 kg     # a unit on the left, and a decimal or a fraction of others on the right
     16 oz = 1 lb              # the old abbreviations work on both sides
+    inch = 0.0254 m
     gallon = 231 in^3         # compound units use *, / and ^
 
     [olive oil]               # the lines below are for this product alone
@@ -50,11 +51,11 @@ The base units are the kilogram, the metre, the each and the second, and the lit
 Lines may come in any order within their section, and a unit may be defined more than once if the
 definitions agree. Add `drum = 190 kg` below the olive oil's drum, and the file is refused:
 
-    untangle: units.txt: line 8: these definitions contradict each other
+    untangle: units.txt: line 9: these definitions contradict each other
         1 drum
-      = 190 kilogram     line 8: drum = 190 kg
-      = 47500/229 litre  line 6: density = 0.916 kg/l
-      = 475/458 drum     line 7: drum = 200 l
+      = 190 kilogram     line 9: drum = 190 kg
+      = 47500/229 litre  line 7: density = 0.916 kg/l
+      = 475/458 drum     line 8: drum = 200 l
 
 ## What's proved, and what isn't
 **Proved,** once two units have been given their sizes in base units:
