@@ -45,7 +45,7 @@ a file that can't be read, and 3 if output was lost.
     drum = 200 l
 
     [eggs]
-    each = 57 g
+    each = 2 oz
 
 The base units are the kilogram, the metre, the each and the second, and the litre is built in.
 Lines may come in any order within their section, and a unit may be defined more than once if the
