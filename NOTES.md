@@ -24,8 +24,10 @@
 - A product with no section of its own uses the general definitions. Names ignore case.
 - A product's definition with a count on one side only, such as `tray = 30 each` beside
   `tray = 1710 g`, gives the size of a piece.
-- The old module's weights and volumes have to be defined as weights and volumes. A name that the old
-  module doesn't know is whatever its definitions make it, and has no plural.
+- The old module's units keep their kind: weight, length, area, volume, weight per area, count or
+  time. Under a product, it's enough that the unit converts to its kind by that product's density or
+  piece size. A pack, such as the case or the ream, may be of any kind. So may a name that the old
+  module doesn't know, which has no plural.
 - `a/b*c` is read from left to right. An abbreviation with a slash, such as c/s, only works alone.
 - A file with any fault converts nothing, and only the first fault that's found is reported. A unit
   that's undefined, or defined only in a circle, is found before other contradictions.

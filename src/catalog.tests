@@ -48,6 +48,11 @@ test "a product can't make a volume a weight, even by way of its pieces" {
   expect refusal_text("[honey]\n{lines}") == "line 6: the gallon has to be defined as a volume"
 }
 
+test "a product may weigh an old count, if it has a piece size to count it by" {
+  expect refusal_text("[nails]\ngross = 1 kg") == "line 6: the gross has to be defined as a count"
+  expect catalog_of("[nails]\ngross = 720 g\nea = 5 g").factor("gro", "dz", "nails") == "12"
+}
+
 test "a loop may pass through a density" {
   expect refusal_text("[oil]\ndensity = 900 g/l\ndrum = 200 l\ndrum = 190 kg") == """
     line 8: these definitions contradict each other

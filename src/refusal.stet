@@ -1,6 +1,7 @@
 // Why a file of definitions can't be used.
 import ./chain { Chain, Contradiction }
 import ./definitions { Definition }
+import ./kinds { Kind }
 
 pub type Reason =
   | contradiction(Contradiction)
@@ -8,8 +9,7 @@ pub type Reason =
   | different_kinds(Chain)
   | circular(Chain)
   | undefined(Text)
-  | not_a_weight(Text)
-  | not_a_volume(Text)
+  | wrong_kind(Text, Kind)
   | not_a_density
   | too_large
 
@@ -23,8 +23,7 @@ pub fn Refusal.text(self) -> Text {
     :different_kinds(chain) => "this equates different kinds of unit\n{chain.text()}"
     :circular(chain) => "these definitions never reach a base unit\n{chain.text()}"
     :undefined(name) => "nothing defines \"{name}\""
-    :not_a_weight(name) => "the {name} has to be defined as a weight"
-    :not_a_volume(name) => "the {name} has to be defined as a volume"
+    :wrong_kind(name, kind) => "the {name} has to be defined as {kind.description}"
     :not_a_density => "a density is a weight over a volume, as in 0.916 kg/l"
     :too_large => "its numbers or powers grow too large to work with"
   }

@@ -5,6 +5,7 @@
 import ./chain { Chain, Contradiction, Link }
 import ./definitions { Definition }
 import ./fraction { Fraction }
+import ./kinds { kind_of }
 import ./measure { Bridged, Bridges, Density, Dimension, Measure, Piece }
 import ./refusal { Reason, Refusal }
 import ./units { Amount, Unit }
@@ -22,14 +23,6 @@ fn in_base_units(dimension: Dimension) -> Unit {
     .times(Unit.named(Base.each.name), dimension.count)
     .times(Unit.named(Base.second.name), dimension.time)
 }
-
-// The old module's weights and volumes. If "gallon = 8.34 lb" were the gallon's only definition, it
-// would contradict nothing, and gallons would convert to pounds with no density.
-const weight_names: List<Text> = ["gram", "tonne", "pound", "ounce", "ton", "hundredweight"]
-
-const volume_names: List<Text> = [
-  "millilitre", "cubic metre", "cubic foot", "gallon", "quart", "pint", "fluid ounce",
-]
 
 fn litre() -> Definition {
   Definition {
@@ -222,21 +215,15 @@ fn Scope.verify(self, definition: Definition) {
   if reason is some(found) { fail refusal_of(definition, found) }
 }
 
+// Going in the order of derivation blames the unit that's at fault, and not one that rests on it.
 fn Scope.verify_kinds(self) {
-  for name in weight_names {
-    @verify_kind(name, Dimension { weight: 1 }, :not_a_weight(name))
-  }
-
-  for name in volume_names {
-    @verify_kind(name, Dimension { length: 3 }, :not_a_volume(name))
-  }
-}
-
-fn Scope.verify_kind(self, name: Str, kind: Dimension, reason: Reason) {
-  derived = @derived.get(name) else return
   one = Fraction.whole(1)
-  _ = @bridges.convert(one, derived.measure, Measure.of(one, kind)) catch e {
-    fail refusal_of(derived.source, if e is measure.TooLarge(_) { :too_large } else { reason })
+  for name, derived in @derived {
+    kind = kind_of(name) else continue
+    _ = @bridges.convert(one, derived.measure, Measure.of(one, kind.dimension)) catch e {
+      reason: Reason = if e is measure.TooLarge(_) { :too_large } else { :wrong_kind(name, kind) }
+      fail refusal_of(derived.source, reason)
+    }
   }
 }
 

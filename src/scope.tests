@@ -1,6 +1,5 @@
 import ./definitions { Definitions }
 import ./helpers { number }
-import ./old_table { OldTable }
 
 fn scope_of(text: Str) -> Scope { Scope.general(Definitions.read(text).general) }
 
@@ -72,8 +71,14 @@ test "powers of powers are refused before they fill the memory" {
   ).ends_with("too large to work with")
 }
 
-test "a familiar weight or volume can't be defined as anything else" {
+test "an old unit can't be defined as another kind of thing" {
   expect refusal_text("gal = 3.78 kg") == "line 1: the gallon has to be defined as a volume"
   expect refusal_text("oz = 0.03 l") == "line 1: the ounce has to be defined as a weight"
-  for name in weight_names + volume_names { expect OldTable.resolve(name) == name }
+  expect refusal_text("cm = 1 kg") == "line 1: the centimetre has to be defined as a length"
+  expect refusal_text("dozen = 12 kg") == "line 1: the dozen has to be defined as a count"
+}
+
+test "the unit that has the wrong kind is blamed, and not one that rests on it" {
+  expect refusal_text("ml = cm^3\ncm = 1 kg")
+    == "line 2: the centimetre has to be defined as a length"
 }

@@ -1,0 +1,96 @@
+#!/usr/bin/env python3
+"""Checks the built program, $PROGRAM, against everything that's in the old module."""
+import csv
+import os
+import subprocess
+import sys
+from pathlib import Path
+
+sys.dont_write_bytecode = True
+sys.path.insert(0, str(Path(__file__).resolve().parent.parent / "legacy"))
+import purchasing_units as old
+
+# What each old unit measures, in base units. This is kept apart from src/kinds.stet on purpose.
+KINDS = {
+    ("a weight", "kilogram"): ["gram", "tonne", "pound", "ounce", "ton", "hundredweight"],
+    ("a length", "metre"): ["centimetre", "millimetre", "inch", "foot", "yard"],
+    ("an area", "metre^2"): ["square metre", "square foot", "square yard"],
+    ("a volume", "litre"): [
+        "millilitre", "cubic metre", "cubic foot", "gallon", "quart", "pint", "fluid ounce",
+    ],
+    ("a weight per area", "kilogram/metre^2"): ["gram per square metre", "ounce per square yard"],
+    ("a count", "each"): ["dozen", "gross"],
+    ("a time", "second"): ["minute", "hour"],
+}
+BUILT_IN = ["kilogram", "metre", "litre", "each", "second"]
+PACKS = ["bottle", "case", "drum", "sack", "ream", "tray", "pallet"]
+BASE_OF = {unit: base for (_, base), units in KINDS.items() for unit in units}
+
+
+def run(*arguments, exit_code):
+    done = subprocess.run([os.environ["PROGRAM"], *arguments], capture_output=True, text=True)
+    assert done.returncode == exit_code, (arguments, done.returncode, done.stderr[:500])
+    return done
+
+
+def define(lines):
+    Path("units.txt").write_text("\n".join(lines))
+
+
+def check_every_unit_is_placed():
+    unplaced = set(old.ABBREVIATIONS) ^ {*BASE_OF, *BUILT_IN, *PACKS}
+    assert not unplaced, f"list these here, and all but packs in src/kinds.stet: {unplaced}"
+
+
+def check_kinds():
+    bases = [base for _, base in KINDS]
+    for (kind, base), units in KINDS.items():
+        define(f"{unit} = 2 {base}" for unit in units)
+        run("check", exit_code=0)
+        for unit in units:
+            # Only its own kind fits a unit, so one wrong kind shows that it has one.
+            define([f"{unit} = 2 {bases[bases.index(base) - 1]}"])
+            message = run("check", exit_code=1).stderr
+            assert message.endswith(f"line 1: the {unit} has to be defined as {kind}\n"), message
+
+    define(f"[p{n}]\n{pack} = 2 {base}" for n, base in enumerate(bases) for pack in PACKS)
+    run("check", exit_code=0)
+
+
+def spellings():
+    """Yields each way to write each old unit, with the unit that the old module takes it for."""
+    for unit, others in old.ABBREVIATIONS.items():
+        for written in [unit, *others]:
+            for spelling in written, written.upper(), f"{written}s", f"{written}.":
+                try:
+                    yield spelling, old.resolve(spelling)
+                except old.UnknownUnit:  # One letter has no plural.
+                    pass
+
+
+def check_abbreviations():
+    # No two units have the same size, so a spelling that's taken for another unit shows.
+    size = {unit: (n + 2, BASE_OF.get(unit, "each")) for n, unit in enumerate(old.ABBREVIATIONS)}
+    size.update({unit: (1, unit) for unit in BUILT_IN})
+    by_name = [f"{unit} = {number} {base}" for unit, (number, base) in size.items()]
+
+    # A spelling works on the left of a definition, on the right, and in an order.
+    cases = [(spelling, *size[unit]) for spelling, unit in spellings()]
+    on_left = [f"{spelling} = {number} {base}" for spelling, number, base in cases]
+    on_right = [f"u{n} = {spelling}" for n, (spelling, _, _) in enumerate(cases)]
+    define(by_name + on_left + on_right)
+    rows = cases + [(f"u{n}", number, base) for n, (_, number, base) in enumerate(cases)]
+    with open("orders.csv", "w", newline="") as file:
+        writer = csv.writer(file)
+        writer.writerow(["order", "quantity", "from", "to"])
+        writer.writerows([n, 1, source, base] for n, (source, _, base) in enumerate(rows))
+
+    header, *lines = run("orders", "orders.csv", exit_code=1).stdout.splitlines()[:-2]
+    end_of_new = header.index(" new ") + len(" new")
+    for line, (_, number, _) in zip(lines, rows, strict=True):
+        assert line[:end_of_new].endswith(f" {number}"), (line, number)
+
+
+check_every_unit_is_placed()
+check_kinds()
+check_abbreviations()
