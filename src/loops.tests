@@ -52,6 +52,36 @@ test "each step of the real table's loops is what the old module does" {
   }
 }
 
+test "a product's loop is shown beside a failing general loop on the same units" {
+  loops = failing([
+    pair("lb", "kg", "0.5"),
+    pair("kg", "lb", "3"),
+    pair("sack", "kg", "25", product: "flour"),
+    pair("sack", "lb", "60", product: "flour"),
+  ])
+
+  expect loops.map(found => (found.product, found.steps.size)) == [("", 2), ("flour", 3)]
+}
+
+fn route(found: Loop) -> Text {
+  "[{found.product}] {found.steps.map(step => "{step.source()}").join(", ")}"
+}
+
+test "each mistake that's planted in the real table is on a loop of its own product" {
+  expect failing(pairs.old_pairs()).map(route) == [
+    "[copy paper] case, each, ream",
+    "[honey] gallon, pound, kilogram, litre",
+    "[] pint, millilitre, litre, gallon, quart",
+    "[] ton, kilogram, pound",
+    "[flour] sack, pound, kilogram",
+    "[olive oil] drum, kilogram, litre",
+    "[] square yard, square metre, square foot",
+    "[] kilogram, pound",
+    "[] ounce, gram, kilogram, pound",
+    "[] cubic metre, cubic foot, litre",
+  ]
+}
+
 // The model's factors are powers of two, so it adds their exponents.
 type Name = a | b | c | d | e
 
@@ -88,27 +118,95 @@ fn Table.has_failing_loop(self, product: Product, path: [Name], total: Int) -> B
   false
 }
 
-test "loops are real, and one is found whenever trying every chain finds one" (
-  entries: List<(Product, Name, Name, Exponent)>,
-) {
-  model = Table {
+type Entries = List<(Product, Name, Name, Exponent)>
+
+fn Table.of(entries: Entries) -> Table {
+  Table {
     exponents: Map.of(
       entries,
       ((product, from, to, exponent)) => ((product, from, to), Int(exponent)),
     ),
   }
+}
 
-  loops = failing(
-    model.exponents.map(
-      ((product, from, to), exponent) => pair(from.name, to.name, "{1 << exponent}", product.text)
-    )
+fn Table.pairs(self) -> List<Pair> {
+  @exponents.map(
+    ((product, from, to), exponent) => pair(from.name, to.name, "{1 << exponent}", product.text)
   )
+}
 
-  for product in Product.all {
-    is_broken = Name.all.any(start => model.has_failing_loop(product, [start], 0))
-    if is_broken {
-      expect loops.any(found => found.product == product.text or found.product == "")
+fn Table.is_broken(self, product: Product) -> Bool {
+  Name.all.any(start => @has_failing_loop(product, [start], 0))
+}
+
+// The general pairs that the product doesn't replace with its own.
+fn Table.left_to(self, product: Product) -> Table {
+  var exponents = copy @exponents
+  exponents.retain(((layer, from, to), _) => {
+    is_replaced = @exponents.has((product, from, to)) or @exponents.has((product, to, from))
+    layer is :general and not is_replaced
+  })
+
+  Table { exponents }
+}
+
+// The size and the total exponent of each chain that goes on from `path` and back to its start. It
+// only steps between units that `joined` has a pair for.
+fn Table.ways_back(
+  self,
+  joined: Table,
+  product: Product,
+  path: [Name],
+  total: Int,
+) -> List<(Int, Int)> {
+  last = path[path.size - 1]
+  var ways = List<(Int, Int)>()
+  for next in Name.all {
+    if joined.step(product, last, next) is none { continue }
+    reached = total + (@step(product, last, next) else panic("it has every pair"))
+    if next == path[0] { ways.push((path.size, reached)) }
+    if not path.has(next) {
+      ways.append(@ways_back(joined, product, path + [next], reached))
     }
+  }
+
+  ways
+}
+
+test "each entry shows the shortest loop that it closes, if that fails" (entries: Entries) {
+  model = Table.of(entries)
+  loops = failing(model.pairs())
+  for product in Product.all {
+    var before = model.left_to(product)
+    for (layer, from, to), exponent in model.exponents {
+      if layer != product or from == to { continue }
+      ways = model.ways_back(before, product, [from, to], exponent)
+      shortest = ways.filter(way => ways.all(other => way.0 <= other.0))
+      entry = pair(from.name, to.name, "{1 << exponent}", product.text)
+      shown = loops.filter(found => found.steps[0].pair == entry)
+
+      // Of loops that are equally short, it may try any one.
+      match shown {
+        [] => expect shortest.is_empty() or shortest.any(way => way.1 == 0)
+        [found] => expect found.product == product.text
+          and shortest.any(way => way.0 == found.steps.size and way.1 != 0)
+        else => panic("one entry has several loops")
+      }
+
+      before.exponents[(layer, from, to)] = exponent
+    }
+  }
+}
+
+test "loops are real, and one is found whenever trying every chain finds one" (entries: Entries) {
+  model = Table.of(entries)
+  loops = failing(model.pairs())
+  for product in Product.all {
+    if not model.is_broken(product) { continue }
+
+    // A general loop only stands for a product's if the general pairs that it uses fail alone.
+    owner = if model.left_to(product).is_broken(:general) { Product.general } else { product }
+    expect loops.any(found => found.product == owner.text)
   }
 
   for found in loops {
