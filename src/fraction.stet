@@ -1,6 +1,7 @@
 // Exact fractions of any size.
 import big { Integer }
 import system
+import ./exact { Ratio, cancel }
 
 // A fraction is kept in lowest terms, so `==` compares values. That rests on a greatest common
 // divisor that's only tested, so claims use `equals`.
@@ -9,6 +10,7 @@ pub type Fraction { pub readonly numerator: Integer, pub readonly denominator: I
 
 pub spec fn Fraction.top(self) -> Int { @numerator.value() }
 pub spec fn Fraction.bottom(self) -> Int { @denominator.value() }
+pub spec fn Fraction.value(self) -> Ratio { Ratio { top: @top(), bottom: @bottom() } }
 
 // Whether this is the same number as `top / bottom`.
 pub spec fn Fraction.is_ratio(self, top: Int, bottom: Int) -> Bool {
@@ -135,12 +137,8 @@ pub proof fn ratios_cancel(
   cancel(back.top() * start.bottom(), start.top() * back.bottom(), there.bottom() * up)
 }
 
-proof fn cancel(a: Int, b: Int, factor: Int) {
-  require factor != 0, a * factor == b * factor
-  claim a == b
-}
-
 pub fn Fraction.power(self, exponent: Size) -> Fraction {
+  claim result.value() == @value().power(exponent)
   claim if @top() != 0 { result.top() != 0 }
 
   Fraction { numerator: @numerator.pow(exponent), denominator: @denominator.pow(exponent) }

@@ -1,4 +1,5 @@
 // How large a unit is in base units, and the rule for converting between two of them.
+import ./exact { Exact, Powers, Ratio }
 import ./fraction { Fraction }
 
 // Powers of powers grow so fast that a few lines of definitions could fill the memory. These bounds
@@ -19,6 +20,10 @@ pub fn add_powers(power: Power, factor: Power, count: Power) -> Power {
 
 // Returns `number * factor^power`.
 pub fn scale(number: Fraction, factor: Fraction, power: Power) -> Fraction {
+  claim if succeeds {
+    result.value().equals(number.value().times(factor.value().power(power)))
+  }
+
   claim if succeeds and number.top() != 0 and factor.top() != 0 { result.top() != 0 }
 
   if power == 0 { return number }
@@ -32,7 +37,13 @@ pub fn scale(number: Fraction, factor: Fraction, power: Power) -> Fraction {
 // The powers of the kilogram, the metre, the each and the second.
 pub data Dimension { weight: Power = 0, length: Power = 0, count: Power = 0, time: Power = 0 }
 
+pub spec fn Dimension.powers(self) -> Powers {
+  Powers { weight: @weight, length: @length, count: @count, time: @time }
+}
+
 pub fn Dimension.times(self, other: Dimension, power: Power) -> Dimension {
+  claim if succeeds { result.powers() == @powers().times(other.powers(), power) }
+
   Dimension {
     weight: add_powers(@weight, other.weight, power),
     length: add_powers(@length, other.length, power),
@@ -60,8 +71,17 @@ pub fn Measure.of(size: Fraction, dimension: Dimension = Dimension {}) -> Measur
   Measure { size, dimension }
 }
 
+pub spec fn Measure.value(self) -> Exact {
+  Exact { size: @size.value(), powers: @dimension.powers() }
+}
+
 // Returns `self * other^power`.
 pub fn Measure.times(self, other: Measure, power: Power) -> Measure {
+  claim if succeeds {
+    result.size.value().equals(@size.value().times(other.size.value().power(power)))
+      and result.dimension.powers() == @dimension.powers().times(other.dimension.powers(), power)
+  }
+
   Measure {
     size: scale(@size, other.size, power),
     dimension: @dimension.times(other.dimension, power),
@@ -78,18 +98,71 @@ pub type Density = Measure where it.dimension.is_density()
 // A measure with its pieces and its weight traded away, and the power of each bridge that did that.
 pub data Bridged { measure: Measure, piece_power: Power = 0, density_power: Power = 0 }
 
+// What's left of these powers once pieces are traded for what a piece is.
+pub spec fn Bridges.without_pieces(self, powers: Powers) -> Powers {
+  piece = @piece else return powers
+  powers.times(piece.dimension.powers(), -powers.count * piece.dimension.count)
+}
+
+// Two units measure the same kind of thing, for this product, if they have the same result here.
+pub spec fn Bridges.kind(self, powers: Powers) -> Powers {
+  rest = @without_pieces(powers)
+  if @density is none { return rest }
+  Powers { ..rest, weight: 0, length: rest.length + 3 * rest.weight }
+}
+
+// What a size is multiplied by as its powers are traded for their `kind`.
+pub spec fn Bridges.rate(self, powers: Powers) -> Ratio {
+  claim result.is_nonzero()
+
+  @piece_rate(powers).times(@density_rate(powers))
+}
+
+pub spec fn Bridges.piece_rate(self, powers: Powers) -> Ratio {
+  claim result.is_nonzero()
+
+  piece = @piece else return Ratio {}
+  piece.size.value().power(-powers.count * piece.dimension.count)
+}
+
+pub spec fn Bridges.density_rate(self, powers: Powers) -> Ratio {
+  claim result.is_nonzero()
+
+  density = @density else return Ratio {}
+  density.size.value().power(-@without_pieces(powers).weight)
+}
+
+// Whether these are the same amount of the product, with nothing rounded.
+pub spec fn Bridges.is_same_amount(self, a: Exact, b: Exact) -> Bool {
+  @kind(a.powers) == @kind(b.powers)
+    and a.size.times(@rate(a.powers)).equals(b.size.times(@rate(b.powers)))
+}
+
 pub fn Bridges.cross(self, measure: Measure) -> Bridged {
+  spec powers = measure.dimension.powers()
+  claim if succeeds { result.measure.dimension.powers() == @kind(powers) }
+  claim if succeeds {
+    result.measure.size.value().equals(measure.size.value().times(@rate(powers)))
+  }
+
   var bridged = Bridged { measure }
   if @piece is some(piece) {
     bridged.piece_power = -measure.dimension.count * piece.dimension.count
     bridged.measure = measure.times(piece, bridged.piece_power)
   }
 
+  spec halfway = bridged.measure.size.value()
   if @density is some(density) {
     bridged.density_power = -bridged.measure.dimension.weight
     bridged.measure = bridged.measure.times(density, bridged.density_power)
   }
 
+  proof exact.replace_factor(
+    bridged.measure.size.value(),
+    halfway,
+    measure.size.value().times(@piece_rate(powers)),
+    @density_rate(powers),
+  )
   bridged
 }
 
@@ -101,6 +174,15 @@ pub spec fn is_weight_and_volume(a: Dimension, b: Dimension) -> Bool {
 }
 
 pub fn Bridges.convert(self, quantity: Fraction, source: Measure, target: Measure) -> Fraction {
+  // The result is exactly the same amount, and units of one kind are only refused for their size.
+  claim if succeeds {
+    @is_same_amount(source.value().scaled(quantity.value()), target.value().scaled(result.value()))
+  }
+
+  claim if fails Mismatch(_) {
+    @kind(source.dimension.powers()) != @kind(target.dimension.powers())
+  }
+
   // Without a density, weight and volume are never converted, whatever a piece is said to be.
   claim if @density is none and is_weight_and_volume(source.dimension, target.dimension) { fails }
 
@@ -117,7 +199,16 @@ pub fn Bridges.convert(self, quantity: Fraction, source: Measure, target: Measur
   (from, to) = (@cross(source).measure, @cross(target).measure)
   if from.dimension.differs_by_density(to.dimension) { fail Mismatch.needs_density }
   if from.dimension != to.dimension { fail Mismatch.different_kinds }
-  quantity.times_ratio(from.size, to.size)
+  converted = quantity.times_ratio(from.size, to.size)
+  proof exact.replace_factors(
+    from.size.value(),
+    source.size.value().times(@rate(source.dimension.powers())),
+    quantity.value(),
+    to.size.value(),
+    target.size.value().times(@rate(target.dimension.powers())),
+    converted.value(),
+  )
+  converted
 }
 
 // Whatever converts can be converted back, and that gives exactly the original quantity. Nothing
