@@ -35,7 +35,19 @@ pub spec fn Powers.times(self, other: Powers, exponent: Int) -> Powers {
 }
 
 // An amount in base units.
-pub spec data Exact { size: Ratio, powers: Powers }
+pub spec data Exact { size: Ratio = Ratio {}, powers: Powers = Powers {} }
+
+// Returns `self * other^exponent`.
+pub spec fn Exact.times(self, other: Exact, exponent: Int) -> Exact {
+  Exact {
+    size: @size.times(other.size.power(exponent)),
+    powers: @powers.times(other.powers, exponent),
+  }
+}
+
+pub spec fn Exact.equals(self, other: Exact) -> Bool {
+  @size.equals(other.size) and @powers == other.powers
+}
 
 pub spec fn Exact.scaled(self, number: Ratio) -> Exact {
   Exact { ..self, size: @size.times(number) }

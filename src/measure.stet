@@ -77,10 +77,7 @@ pub spec fn Measure.value(self) -> Exact {
 
 // Returns `self * other^power`.
 pub fn Measure.times(self, other: Measure, power: Power) -> Measure {
-  claim if succeeds {
-    result.size.value().equals(@size.value().times(other.size.value().power(power)))
-      and result.dimension.powers() == @dimension.powers().times(other.dimension.powers(), power)
-  }
+  claim if succeeds { result.value().equals(@value().times(other.value(), power)) }
 
   Measure {
     size: scale(@size, other.size, power),
@@ -136,6 +133,30 @@ pub spec fn Bridges.density_rate(self, powers: Powers) -> Ratio {
 pub spec fn Bridges.is_same_amount(self, a: Exact, b: Exact) -> Bool {
   @kind(a.powers) == @kind(b.powers)
     and a.size.times(@rate(a.powers)).equals(b.size.times(@rate(b.powers)))
+}
+
+// If x of `a` is y of `b`, that's also true of units that are equal to those.
+pub proof fn Bridges.replace_units(
+  self,
+  a: Exact,
+  new_a: Exact,
+  x: Ratio,
+  b: Exact,
+  new_b: Exact,
+  y: Ratio,
+) {
+  require a.size.bottom != 0, b.size.bottom != 0, a.equals(new_a), b.equals(new_b)
+  require @is_same_amount(a.scaled(x), b.scaled(y))
+  claim @is_same_amount(new_a.scaled(x), new_b.scaled(y))
+
+  exact.replace_factors(
+    a.size,
+    new_a.size,
+    x.times(@rate(a.powers)),
+    b.size,
+    new_b.size,
+    y.times(@rate(b.powers)),
+  )
 }
 
 pub fn Bridges.cross(self, measure: Measure) -> Bridged {

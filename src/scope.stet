@@ -4,6 +4,7 @@
 // those sizes, so a unit may be defined any number of times, in any order.
 import ./chain { Chain, Contradiction, Link }
 import ./definitions { Definition }
+import ./exact { Exact }
 import ./fraction { Fraction }
 import ./kinds { kind_of }
 import ./measure { Bridged, Bridges, Density, Dimension, Measure, Piece }
@@ -96,8 +97,52 @@ fn Scope.take_bridge_from(edit self, definition: Definition) {
   }
 }
 
+// What one name stands for, in base units.
+pub spec fn Scope.value_of_name(self, name: Str) -> Exact? {
+  if Base.from_name(name) is some(base) { return Exact { powers: base.dimension.powers() } }
+  @find(name)?.measure.value()
+}
+
+pub spec fn Scope.value_of_factors(self, factors: [MapEntry<Text, measure.Power>]) -> Exact? {
+  claim if result is some(value) { value.size.is_nonzero() }
+
+  last = factors.last() else return Exact {}
+  others = try @value_of_factors(factors[..factors.size - 1])
+  others.times(try @value_of_name(last.key), last.value)
+}
+
+// What a unit stands for, in base units. It's none if the unit has a name that nothing defines.
+pub spec fn Scope.value_of(self, unit: Unit) -> Exact? {
+  @value_of_factors(unit.powers.entry_list())
+}
+
+// Whether `quantity` of `source` is exactly `converted` of `target`.
+pub spec fn Scope.is_same_amount(
+  self,
+  quantity: Fraction,
+  source: Unit,
+  converted: Fraction,
+  target: Unit,
+) -> Bool {
+  @value_of(source) is some(from)
+    and @value_of(target) is some(to)
+    and @bridges.is_same_amount(from.scaled(quantity.value()), to.scaled(converted.value()))
+}
+
 pub fn Scope.convert(self, quantity: Fraction, source: Unit, target: Unit) -> Fraction {
-  @bridges.convert(quantity, @measure(source), @measure(target))
+  claim if succeeds { @is_same_amount(quantity, source, result, target) }
+
+  (from, to) = (@measure(source), @measure(target))
+  converted = @bridges.convert(quantity, from, to)
+  proof @bridges.replace_units(
+    from.value(),
+    @value_of(source) else Exact {},
+    quantity.value(),
+    to.value(),
+    @value_of(target) else Exact {},
+    converted.value(),
+  )
+  converted
 }
 
 fn Scope.find(self, name: Str) -> read Derived? { @derived.get(name) else @inherited.get(name) }
@@ -114,15 +159,34 @@ fn Scope.first_unknown(self, unit: Unit) -> Text? {
   none
 }
 
+fn Scope.measure_name(self, name: Str) -> Measure {
+  claim if succeeds { @value_of_name(name) == result.value() }
+
+  if Base.from_name(name) is some(base) { return Measure.of(Fraction.whole(1), base.dimension) }
+  derived = @find(name) else fail UnknownUnit { name }
+  derived.measure
+}
+
 fn Scope.measure(self, unit: Unit) -> Measure {
+  claim if succeeds {
+    @value_of(unit) is some(value) and result.value().equals(value)
+  }
+
   var product = Measure.of(Fraction.whole(1))
-  for name, power in unit.powers {
-    if Base.from_name(name) is some(base) {
-      product = product.times(Measure.of(Fraction.whole(1), base.dimension), power)
-    } else {
-      derived = @find(name) else fail UnknownUnit { name }
-      product = product.times(derived.measure, power)
-    }
+  spec factors = unit.powers.entry_list()
+  for at in 0..unit.powers.size {
+    invariant @value_of_factors(factors[..at]) is some(value) and product.value().equals(value)
+
+    spec done = @value_of_factors(factors[..at]) else Exact {}
+    spec before = product.size.value()
+    (factor, power) = (@measure_name(unit.powers.key_at(at)), unit.powers.value_at(at))
+    product = product.times(factor, power)
+    proof exact.replace_factor(
+      product.size.value(),
+      before,
+      done.size,
+      factor.size.value().power(power),
+    )
   }
 
   product
