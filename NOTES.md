@@ -32,7 +32,8 @@
 - A file with any fault converts nothing, and only the first fault that's found is reported. A unit
   that's undefined, or defined only in a circle, is found before other contradictions.
 - A unit is refused as too large if it has a power beyond 1,000, or needs a number of more than
-  about 20,000 digits. Quantities have no limit, and may be zero or negative.
+  about 20,000 digits. Under a product, that also goes for what its density and piece size turn the
+  unit into. Quantities have no limit, and may be zero or negative.
 - Display rounds a half away from zero. Each order's overcharge is rounded to two places before
   they're added up, and all prices are taken to be in one currency.
 - An order's old quantity is what the old module returns today, to 15 significant digits.

@@ -10,11 +10,37 @@ pub type Catalog { general: Scope, products: Map<Text, Scope> }
   claim @general.bridges.density is none
 
 pub fn Catalog.of(definitions: Definitions) -> Catalog {
+  // Every definition holds: a general one for every product, and a product's for that product.
+  claim if succeeds {
+    every name: Text {
+      (every definition in definitions.general { result.scope_named(name).holds(definition) })
+        and every definition in definitions.own(name) { result.scope_named(name).holds(definition) }
+    }
+  }
+
+  // A product only has a density if its own section has a density line.
+  claim if succeeds {
+    every name: Text {
+      result.scope_named(name).bridges.density is none
+        or definitions.own(name).any(definition => definition.subject is :density)
+    }
+  }
+
   general = Scope.general(definitions.general)
   var products = Map<Text, Scope>()
-  for name, own in definitions.products { products[name] = Scope.for_product(general, own) }
+  for name, own in definitions.products {
+    for_product = Scope.for_product(general, own)
+    prove every definition in definitions.general { for_product.holds(definition) } by {
+      scope.still_holds(general, for_product, definition)
+    }
+
+    products[name] = for_product
+  }
+
   Catalog { general, products }
 }
+
+pub spec fn Catalog.scope_named(self, name: Str) -> Scope { @products.get(name) else @general }
 
 // A product that has no definitions of its own gets the general ones.
 fn Catalog.scope_for(self, product: Str) -> read Scope {

@@ -76,6 +76,11 @@ test "a density has to be a weight over a volume" {
     == "line 6: a density is a weight over a volume, as in 0.916 kg/l"
 }
 
+test "a unit that's too large to convert is refused, in a definition and in a conversion" {
+  expect refusal_text("[oil]\ndensity = 1 kg/l\nheap = kg^400").ends_with("too large to work with")
+  expect catalog_of("[oil]\ndensity = 1 kg/l").factor("kg^400", "kg^400", "oil") fails :too_large
+}
+
 // A made-up world in which every size is a power of two, so the model only adds exponents. All of
 // its units measure one product, whose density and pieces make each of them a power of a length.
 type Small = Int where -2 <= it <= 2

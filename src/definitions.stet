@@ -25,6 +25,9 @@ pub data Definitions {
   products: Map<Text, List<Definition>> = Map(),
 }
 
+// The lines that are under the product's heading.
+pub spec fn Definitions.own(self, product: Str) -> [Definition] { @products.get(product) else [] }
+
 pub table Mistake | message: Str {
   no_equals       | "expected a definition, as in: foot = 12 inch"
   bad_heading     | "expected a product, as in: [olive oil]"

@@ -135,6 +135,18 @@ pub spec fn Bridges.is_same_amount(self, a: Exact, b: Exact) -> Bool {
     and a.size.times(@rate(a.powers)).equals(b.size.times(@rate(b.powers)))
 }
 
+pub proof fn Bridges.equal_is_same_amount(self, a: Exact, b: Exact) {
+  require a.equals(b)
+  claim @is_same_amount(a, b)
+
+  rate = @rate(a.powers)
+  multiply_both_sides(
+    a.size.top * b.size.bottom,
+    b.size.top * a.size.bottom,
+    rate.top * rate.bottom,
+  )
+}
+
 // If x of `a` is y of `b`, that's also true of units that are equal to those.
 pub proof fn Bridges.replace_units(
   self,

@@ -46,12 +46,15 @@ pub type Scope {
   piece_source: Definition? = none,
   density_source: Definition? = none,
 }
+  // A product never gives a general unit another size.
+  claim every name, _ in @derived { not @inherited.has(name) }
 
 pub data UnknownUnit { name: Text }
 
 pub fn Scope.general(definitions: [Definition]) -> Scope {
+  claim if succeeds { result.is_general() }
   claim if succeeds {
-    result.bridges.density is none and result.bridges.piece is none
+    every definition in definitions { result.holds(definition) }
   }
 
   var scope = Scope {}
@@ -60,11 +63,23 @@ pub fn Scope.general(definitions: [Definition]) -> Scope {
   scope.require_all_known(all)
   for definition in all { scope.verify(definition) }
   scope.verify_kinds()
-  Scope { inherited: Frozen.of(scope.derived) }
+  spec verified = scope
+  general = Scope { inherited: Frozen.of(scope.derived) }
+  prove every definition in definitions { general.holds(definition) } by {
+    still_holds(verified, general, definition)
+  }
+
+  general
 }
 
 // Adds one product's definitions to the general ones, which they have to agree with.
 pub fn Scope.for_product(general: Scope, definitions: [Definition]) -> Scope {
+  proved require general.is_general()
+  claim if succeeds { result.extends(general) }
+  claim if succeeds {
+    every definition in definitions { result.holds(definition) }
+  }
+
   // A density is never inferred, as from a drum's weight and its volume.
   claim if succeeds and result.bridges.density is not none {
     definitions.any(definition => definition.subject is :density)
@@ -77,6 +92,47 @@ pub fn Scope.for_product(general: Scope, definitions: [Definition]) -> Scope {
   for definition in definitions { scope.verify(definition) }
   scope.verify_kinds()
   scope
+}
+
+// Whether it knows nothing about any product.
+pub spec fn Scope.is_general(self) -> Bool {
+  @derived.is_empty() and @bridges.density is none and @bridges.piece is none
+}
+
+// Whether every name of the other scope's stands for the same here.
+pub spec fn Scope.extends(self, other: Scope) -> Bool {
+  every name: Text {
+    other.value_of_name(name) is none or @value_of_name(name) == other.value_of_name(name)
+  }
+}
+
+// Whether the definition's two sides are exactly the same amount.
+pub spec fn Scope.holds(self, definition: Definition) -> Bool {
+  @is_same_amount(
+    definition.left.number, definition.left.unit, definition.right.number, definition.right.unit,
+  )
+}
+
+// What holds with no density or piece size still holds with more units, and with any of those.
+pub proof fn still_holds(general: Scope, scope: Scope, definition: Definition) {
+  require general.bridges.density is none, general.bridges.piece is none
+  require scope.extends(general), general.holds(definition)
+  claim scope.holds(definition)
+
+  keeps_value(general, scope, definition.left.unit.powers.entry_list())
+  keeps_value(general, scope, definition.right.unit.powers.entry_list())
+  left =
+    (general.value_of(definition.left.unit) else Exact {}).scaled(definition.left.number.value())
+  right =
+    (general.value_of(definition.right.unit) else Exact {}).scaled(definition.right.number.value())
+  scope.bridges.equal_is_same_amount(left, right)
+}
+
+proof fn keeps_value(general: Scope, scope: Scope, factors: [MapEntry<Text, measure.Power>]) {
+  require scope.extends(general), general.value_of_factors(factors) is not none
+  claim scope.value_of_factors(factors) == general.value_of_factors(factors)
+
+  if not factors.is_empty() { keeps_value(general, scope, factors[..factors.size - 1]) }
 }
 
 // The first density line gives the density. The first definition that has a count on just one side,
@@ -275,8 +331,12 @@ fn follow_circle(start: Str, circle: [Stuck]) -> Reason {
 }
 
 fn Scope.verify(self, definition: Definition) {
-  reason = @objection_to(definition) catch _ { :too_large }
-  if reason is some(found) { fail refusal_of(definition, found) }
+  claim if succeeds { @holds(definition) }
+
+  is_true = @converts_as(definition) catch _ { fail refusal_of(definition, :too_large) }
+  if not is_true {
+    fail refusal_of(definition, @objection_to(definition) catch _ { :too_large })
+  }
 }
 
 // Going in the order of derivation blames the unit that's at fault, and not one that rests on it.
@@ -291,12 +351,26 @@ fn Scope.verify_kinds(self) {
   }
 }
 
-// Returns none if the definition's two sides are equal.
-fn Scope.objection_to(self, definition: Definition) -> Reason? {
+// Converts the left side as a command would, and says whether that gives the right side.
+fn Scope.converts_as(self, definition: Definition) -> Bool {
+  claim if succeeds and result { @holds(definition) }
+
+  Definition { left, right, .. } = definition
+  converted = @convert(left.number, left.unit, right.unit) catch e {
+    match e {
+      measure.Mismatch(_) => return false
+      measure.TooLarge(too_large) => fail too_large
+      UnknownUnit(_) => panic("its units are known")
+    }
+  }
+
+  converted == right.number
+}
+
+// Says what's wrong with a definition whose two sides aren't equal.
+fn Scope.objection_to(self, definition: Definition) -> Reason {
   bridged = @bridges.cross(@measure_known(definition.ratio()))
   gap = bridged.measure
-  if gap.dimension == Dimension {} and gap.size.is_one() { return none }
-
   links = @links_to_base_units([Link { definition, power: 1 }] + @links_across(bridged))
   if gap.dimension == Dimension {} {
     return :contradiction(
