@@ -1,9 +1,11 @@
 // All the units of a file whose definitions agree.
-import ./definitions { Definitions }
+import ./definitions { Definition, Definitions }
 import ./fraction { Fraction }
 import ./measure
 import ./scope { Scope }
 import ./units { Unit }
+
+part rules
 
 pub type Catalog { general: Scope, products: Map<Text, Scope> }
   // There's no density but a product's own.
@@ -44,6 +46,8 @@ pub spec fn Catalog.scope_named(self, name: Str) -> Scope { @products.get(name) 
 
 // A product that has no definitions of its own gets the general ones.
 fn Catalog.scope_for(self, product: Str) -> read Scope {
+  claim identical(result, @scope_named(units.plain_name(product)))
+
   @products.get(units.plain_name(product)) else @general
 }
 
@@ -67,7 +71,23 @@ pub fn Obstacle.text(self) -> Text {
 // The units are as people write them. An empty product stands for no product.
 pub fn Catalog.convert(self, quantity: Fraction, source: Str, target: Str, product: Str) -> Fraction
     fails Obstacle {
-  @scope_for(product).convert(quantity, Unit.read(source), Unit.read(target)) catch e {
+  // Reading a unit asks Python, which no proof can see into. Whatever it says, the answer or the
+  // refusal is that of `convert_units`, for the units that were read.
+  claim before Catalog.convert_units(catalog, amount, from, to, named) {
+    identical(catalog, self)
+      and amount == quantity
+      and named == product
+      and (any Unit.read(text) returned unit { text == source and identical(unit, from) })
+      and (any Unit.read(text) returned unit { text == target and identical(unit, to) })
+  }
+
+  claim if succeeds {
+    last Catalog.convert_units returned converted and converted == result
+  }
+
+  claim if fails { Unit.read failed _ or Catalog.convert_units failed _ }
+
+  @convert_units(quantity, Unit.read(source), Unit.read(target), product) catch e {
     fail match e {
       units.NotAUnit(bad) => Obstacle.not_a_unit(bad.text)
       scope.UnknownUnit(unknown) => Obstacle.unknown_unit(unknown.name)
@@ -76,4 +96,25 @@ pub fn Catalog.convert(self, quantity: Fraction, source: Str, target: Str, produ
       measure.TooLarge(_) => Obstacle.too_large
     }
   }
+}
+
+fn Catalog.convert_units(
+  self,
+  quantity: Fraction,
+  source: Unit,
+  target: Unit,
+  product: Str,
+) -> Fraction {
+  // The result is exactly the same amount, by the named product's units, density and piece size.
+  claim if succeeds {
+    @scope_named(units.plain_name(product)).is_same_amount(quantity, source, result, target)
+  }
+
+  spec own = @scope_named(units.plain_name(product))
+  claim succeeds
+    == (own.can_convert(source)
+      and own.can_convert(target)
+      and own.kind_of_unit(source) == own.kind_of_unit(target))
+
+  @scope_for(product).convert(quantity, source, target)
 }

@@ -77,6 +77,27 @@ pub proof fn replace_factors(a: Ratio, new_a: Ratio, x: Ratio, b: Ratio, new_b: 
   replace_factor(new_b.times(y), a, new_a, x)
 }
 
+// If `factor * a` and `factor * b` both equal `whole`, then a and b are equal.
+pub proof fn cancel_ratio(whole: Ratio, factor: Ratio, a: Ratio, b: Ratio) {
+  require whole.bottom != 0,
+    factor.is_nonzero(),
+    whole.equals(factor.times(a)),
+    whole.equals(factor.times(b))
+  claim a.equals(b)
+
+  multiply_both_sides(
+    whole.top * (factor.bottom * a.bottom),
+    factor.top * a.top * whole.bottom,
+    b.bottom,
+  )
+  multiply_both_sides(
+    whole.top * (factor.bottom * b.bottom),
+    factor.top * b.top * whole.bottom,
+    a.bottom,
+  )
+  cancel(a.top * b.bottom, b.top * a.bottom, factor.top * whole.bottom)
+}
+
 proof fn power_is_nonzero(base: Int, exponent: Int) {
   claim base == 0 or big.power(base, exponent) != 0
 

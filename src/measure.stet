@@ -212,6 +212,12 @@ pub fn Bridges.convert(self, quantity: Fraction, source: Measure, target: Measur
     @is_same_amount(source.value().scaled(quantity.value()), target.value().scaled(result.value()))
   }
 
+  claim if @cross(source) succeeds and @cross(target) succeeds {
+    succeeds or fails Mismatch(_)
+  } else {
+    fails
+  }
+
   claim if fails Mismatch(_) {
     @kind(source.dimension.powers()) != @kind(target.dimension.powers())
   }

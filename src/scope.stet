@@ -4,7 +4,7 @@
 // those sizes, so a unit may be defined any number of times, in any order.
 import ./chain { Chain, Contradiction, Link }
 import ./definitions { Definition }
-import ./exact { Exact }
+import ./exact { Exact, Powers }
 import ./fraction { Fraction }
 import ./kinds { kind_of }
 import ./measure { Bridged, Bridges, Density, Dimension, Measure, Piece }
@@ -161,6 +161,7 @@ pub spec fn Scope.value_of_name(self, name: Str) -> Exact? {
 
 pub spec fn Scope.value_of_factors(self, factors: [MapEntry<Text, measure.Power>]) -> Exact? {
   claim if result is some(value) { value.size.is_nonzero() }
+  claim result is none or every factor in factors { @value_of_name(factor.key) is not none }
 
   last = factors.last() else return Exact {}
   others = try @value_of_factors(factors[..factors.size - 1])
@@ -170,6 +171,15 @@ pub spec fn Scope.value_of_factors(self, factors: [MapEntry<Text, measure.Power>
 // What a unit stands for, in base units. It's none if the unit has a name that nothing defines.
 pub spec fn Scope.value_of(self, unit: Unit) -> Exact? {
   @value_of_factors(unit.powers.entry_list())
+}
+
+pub spec fn Scope.kind_of_unit(self, unit: Unit) -> Powers? {
+  @bridges.kind((try @value_of(unit)).powers)
+}
+
+// Whether the unit is known, and isn't too large to work with.
+pub spec fn Scope.can_convert(self, unit: Unit) -> Bool {
+  @measure(unit) returns found and @bridges.cross(found) succeeds
 }
 
 // Whether `quantity` of `source` is exactly `converted` of `target`.
@@ -185,8 +195,40 @@ pub spec fn Scope.is_same_amount(
     and @bridges.is_same_amount(from.scaled(quantity.value()), to.scaled(converted.value()))
 }
 
+// An amount is only the same as one number of a unit.
+pub proof fn Scope.has_one_answer(
+  self,
+  quantity: Fraction,
+  source: Unit,
+  a: Fraction,
+  b: Fraction,
+  target: Unit,
+) {
+  require @is_same_amount(quantity, source, a, target), @is_same_amount(quantity, source, b, target)
+  claim a.equals(b)
+
+  (from, to) = (@value_of(source) else Exact {}, @value_of(target) else Exact {})
+  exact.cancel_ratio(
+    from.size.times(quantity.value()).times(@bridges.rate(from.powers)),
+    to.size.times(@bridges.rate(to.powers)),
+    a.value(),
+    b.value(),
+  )
+}
+
 pub fn Scope.convert(self, quantity: Fraction, source: Unit, target: Unit) -> Fraction {
   claim if succeeds { @is_same_amount(quantity, source, result, target) }
+
+  // Whether it converts doesn't depend on the direction, or on the quantity.
+  claim succeeds
+    == (@can_convert(source)
+      and @can_convert(target)
+      and @kind_of_unit(source) == @kind_of_unit(target))
+
+  // Known units of one kind are only refused for their size.
+  claim if @kind_of_unit(source) is not none and @kind_of_unit(source) == @kind_of_unit(target) {
+    succeeds or fails measure.TooLarge(_)
+  }
 
   (from, to) = (@measure(source), @measure(target))
   converted = @bridges.convert(quantity, from, to)
@@ -216,7 +258,7 @@ fn Scope.first_unknown(self, unit: Unit) -> Text? {
 }
 
 fn Scope.measure_name(self, name: Str) -> Measure {
-  claim if succeeds { @value_of_name(name) == result.value() }
+  claim if succeeds { @value_of_name(name) == result.value() } else { @value_of_name(name) is none }
 
   if Base.from_name(name) is some(base) { return Measure.of(Fraction.whole(1), base.dimension) }
   derived = @find(name) else fail UnknownUnit { name }
@@ -227,6 +269,8 @@ fn Scope.measure(self, unit: Unit) -> Measure {
   claim if succeeds {
     @value_of(unit) is some(value) and result.value().equals(value)
   }
+
+  claim if fails UnknownUnit(_) { @value_of(unit) is none }
 
   var product = Measure.of(Fraction.whole(1))
   spec factors = unit.powers.entry_list()
