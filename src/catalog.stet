@@ -1,6 +1,7 @@
 // All the units of a file whose definitions agree.
 import ./definitions { Definition, Definitions }
 import ./fraction { Fraction }
+import ./kinds { kind_of }
 import ./measure
 import ./scope { Scope }
 import ./units { Unit }
@@ -18,6 +19,11 @@ pub fn Catalog.of(definitions: Definitions) -> Catalog {
       (every definition in definitions.general { result.scope_named(name).holds(definition) })
         and every definition in definitions.own(name) { result.scope_named(name).holds(definition) }
     }
+  }
+
+  // Every old unit keeps its kind.
+  claim if succeeds {
+    every name: Text { result.scope_named(name).keeps_kinds() }
   }
 
   // A product only has a density if its own section has a density line.

@@ -45,3 +45,54 @@ pub fn converts_as_defined(
 
   proof_only(not applies or converted.equals(right.number))
 }
+
+spec fn has_density_line(definitions: Definitions, product: Str) -> Bool {
+  definitions.own(product).any(definition => definition.subject is :density)
+}
+
+// Whatever the file says, the old module's weights and volumes never convert to each other for a
+// product with no density line of its own.
+pub fn keeps_weight_from_volume(
+  definitions: Definitions,
+  quantity: Fraction,
+  source: Str,
+  target: Str,
+  product: Str,
+) -> ProofOnly<Bool> {
+  claim succeeds and result
+
+  catalog = Catalog.of(definitions) catch _ { return proof_only(true) }
+  (from, to) = (Unit.named(source), Unit.named(target))
+  _ = catalog.convert_units(quantity, from, to, product) catch _ { return proof_only(true) }
+  name = units.plain_name(product)
+  spec own = catalog.scope_named(name)
+  proof own.kind_of_named(from, source)
+  proof own.kind_of_named(to, target)
+  crosses = (kind_of(source), kind_of(target)) is (some(:weight), some(:volume))
+    | (some(:volume), some(:weight))
+  proof_only(not crosses or has_density_line(definitions, name))
+}
+
+// Nor do any other units, even inside compound ones, as from kg/h to l/h. With no density line, two
+// units that count pieces alike only convert if they have the same powers of the base units.
+pub fn keeps_dimensions(
+  definitions: Definitions,
+  quantity: Fraction,
+  source: Unit,
+  target: Unit,
+  product: Str,
+) -> ProofOnly<Bool> {
+  claim succeeds and result
+
+  catalog = Catalog.of(definitions) catch _ { return proof_only(true) }
+  _ = catalog.convert_units(quantity, source, target, product) catch _ { return proof_only(true) }
+  name = units.plain_name(product)
+  spec own = catalog.scope_named(name)
+  proof_only(
+    own.value_of(source) is some(from)
+      and own.value_of(target) is some(to)
+      and (has_density_line(definitions, name)
+        or from.powers.count != to.powers.count
+        or from.powers == to.powers)
+  )
+}

@@ -52,7 +52,7 @@ pub type Scope {
 pub data UnknownUnit { name: Text }
 
 pub fn Scope.general(definitions: [Definition]) -> Scope {
-  claim if succeeds { result.is_general() }
+  claim if succeeds { result.is_general() and result.keeps_kinds() }
   claim if succeeds {
     every definition in definitions { result.holds(definition) }
   }
@@ -76,6 +76,7 @@ pub fn Scope.general(definitions: [Definition]) -> Scope {
 pub fn Scope.for_product(general: Scope, definitions: [Definition]) -> Scope {
   proved require general.is_general()
   claim if succeeds { result.extends(general) }
+  claim if succeeds and general.keeps_kinds() { result.keeps_kinds() }
   claim if succeeds {
     every definition in definitions { result.holds(definition) }
   }
@@ -111,6 +112,27 @@ pub spec fn Scope.holds(self, definition: Definition) -> Bool {
   @is_same_amount(
     definition.left.number, definition.left.unit, definition.right.number, definition.right.unit,
   )
+}
+
+// Whether each old unit that's defined converts to its own kind, as the gallon does to a volume.
+pub spec fn Scope.keeps_kinds(self) -> Bool {
+  every name: Text { @keeps_kind(name) }
+}
+
+pub spec fn Scope.keeps_kind(self, name: Str) -> Bool {
+  kind = kind_of(name) else return true
+  value = @value_of_name(name) else return true
+  @bridges.kind(value.powers) == @bridges.kind(kind.dimension.powers())
+}
+
+pub proof fn Scope.kind_of_named(self, unit: Unit, name: Str) {
+  require @keeps_kinds(), unit.is_named(name), @kind_of_unit(unit) is not none
+  claim if kind_of(name) is some(kind) {
+    @kind_of_unit(unit) == @bridges.kind(kind.dimension.powers())
+  }
+
+  prove @keeps_kind(name)
+  prove @value_of_factors(unit.powers.entry_list()[..0]) == Exact {}
 }
 
 // What holds with no density or piece size still holds with more units, and with any of those.
@@ -385,6 +407,10 @@ fn Scope.verify(self, definition: Definition) {
 
 // Going in the order of derivation blames the unit that's at fault, and not one that rests on it.
 fn Scope.verify_kinds(self) {
+  claim if succeeds {
+    every name, _ in @derived { @keeps_kind(name) }
+  }
+
   one = Fraction.whole(1)
   for name, derived in @derived {
     kind = kind_of(name) else continue

@@ -11,7 +11,13 @@ pub data NotAUnit { text: Text }
 
 pub fn Unit.one() -> Unit { Unit {} }
 
+pub spec fn Unit.is_named(self, name: Str) -> Bool {
+  @powers.entry_list() is [only] and only.key == name and only.value == 1
+}
+
 pub fn Unit.named(name: Str, power: Power = 1) -> Unit {
+  claim if power == 1 { result.is_named(name) }
+
   var unit = Unit {}
   if power != 0 { unit.powers[name] = power }
   unit
