@@ -7,6 +7,7 @@ import ./catalog { Catalog }
 import ./definitions { Definitions }
 import ./fraction { Fraction }
 import ./loops
+import ./old_table { OldTable }
 import ./orders
 import ./pairs { Pair }
 import ./units { Unit }
@@ -83,6 +84,17 @@ fn load_pairs() -> List<Pair> {
 }
 
 fn compare(catalog: Catalog, audit: Audit) -> Output {
+  // The output is the report of every entry in the old table.
+  claim if succeeds {
+    any OldTable.entries() returned entries {
+      any pairs.report(shown) returned text {
+        result.text == text
+          and shown.size == entries.size
+          and every at, entry in entries { shown[at].pair.is_from(entry) }
+      }
+    }
+  }
+
   comparisons = pairs.compare(load_pairs(), catalog, audit.percent())
   Output {
     text: pairs.report(comparisons),
@@ -99,6 +111,17 @@ fn find_loops(audit: Audit) -> Output {
 }
 
 fn reconvert(catalog: Catalog, file: cli.File, audit: Audit) -> Output {
+  // The output is the report of every order that was read.
+  claim if succeeds {
+    any orders.read(_) returned past {
+      any orders.report(shown) returned text {
+        result.text == text
+          and shown.size == past.size
+          and every at, order in past { shown[at].order == order }
+      }
+    }
+  }
+
   text = read_file(file.path())
   past = orders.read(text) catch e { fail Failure.bad_input("{file.text()}: {e}") }
   results = orders.reconvert(past, catalog, audit.percent())
@@ -106,6 +129,14 @@ fn reconvert(catalog: Catalog, file: cli.File, audit: Audit) -> Output {
 }
 
 fn run(options: Options) -> Output {
+  claim if succeeds and options.command is :compare(_) {
+    last compare returned output and output == result
+  }
+
+  claim if succeeds and options.command is :orders(_, _) {
+    last reconvert returned output and output == result
+  }
+
   match options.command {
     :check => {
       _ = load_catalog(options.units)
@@ -126,6 +157,9 @@ fn report_error(exit_code: u8, message: Str) -> u8 {
 }
 
 fn main() -> u8 {
+  // All of a command's output is printed, or else the exit code says that some was lost.
+  claim every run(_) returned output { result == 3 or io.printed() == output.text.bytes }
+
   options = cli.read<Options>("untangle") catch e { return cli.report(e) }
   output = run(options) catch failure {
     return match failure {

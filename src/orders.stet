@@ -87,7 +87,17 @@ fn Reconversion.overcharge(self) -> Fraction? {
 
 fn shown(quantity: Fraction?) -> Text { quantity?.significant(quantity_digits) else "" }
 
+pub spec fn Order.is_named_by(self, row: [Text]) -> Bool {
+  row.size == 8
+    and row[0] == @id
+    and row[1] == @product
+    and row[2].ends_with(@source)
+    and row[3] == @target
+}
+
 fn Reconversion.row(self) -> List<Text> {
+  claim @order.is_named_by(result)
+
   overcharge = @overcharge()?.fixed(money_places) else ""
   cells: List<Text> = match @outcome {
     :compared(before, after, verdict) => [shown(before), shown(after), overcharge, verdict.name]
@@ -123,6 +133,13 @@ fn cost_line(results: [Reconversion]) -> Text {
 }
 
 pub fn report(results: [Reconversion]) -> Text {
+  // It begins with a table that has a header, and then a row for each order, in order.
+  claim any unicode.format_table(rows, _) returned listing {
+    result.starts_with(listing)
+      and rows.size == results.size + 1
+      and every at, each in results { each.order.is_named_by(rows[at + 1]) }
+  }
+
   header: List<Text> = ["order", "product", "ordered", "to", "old", "new", "overcharge", "verdict"]
   rows = [header] + results.map(each => each.row())
   listing = unicode.format_table(rows, [:left, :left, :left, :left, :right, :right, :right])

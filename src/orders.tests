@@ -51,3 +51,37 @@ test "a quantity beyond the old module's floats is still converted" {
   expect result.outcome
     == :no_old_answer(number("2{"0".repeat(403)}"), "too large for the old module")
 }
+
+table Cell  | text: Str {
+  empty     | ""
+  kilogram  | "kg"
+  pound     | "lbs"
+  litre     | "l"
+  inch      | `"`
+  unknown   | "furlong"
+  too_large | "m^1000*m"
+  comma     | "a,b"
+  two_lines | "a\r\nb"
+  comment   | "#"
+}
+
+fn quoted(cell: Cell) -> Text { "\"{cell.text.replace(`"`, `""`)}\"" }
+
+test "each order has a line of the report, whatever its cells hold" (
+  rows: List<(Cell, i8, Cell, Cell)>,
+) {
+  var file = "order,product,quantity,from,to\n"
+  for at, (product, quantity, source, target) in rows {
+    // Orders come in twos that share a number.
+    file.add("#{at / 2},{quoted(product)},{quantity},{quoted(source)},{quoted(target)}\n")
+  }
+
+  printed = report(reconverted(file))
+  lines = printed.lines()
+  expect lines.size == rows.size + 3
+  for at in 0..rows.size { expect lines[at + 1].starts_with("#{at / 2} ") }
+
+  // The total is followed by the count of each outcome.
+  numbers = lines[rows.size + 2].words().filter_map(word => word.to_int())
+  expect numbers[0] == rows.size and numbers[1..].sum() == rows.size
+}

@@ -12,7 +12,18 @@ pub data Pair { product: Text, source: Text, target: Text, factor: Factor }
 
 pub data BadFactor { entry: Entry }
 
+pub spec fn Pair.is_from(self, entry: Entry) -> Bool {
+  @product == entry.product and @source == entry.source and @target == entry.target
+}
+
 pub fn old_pairs() -> List<Pair> {
+  // No entry is skipped.
+  claim if succeeds {
+    any OldTable.entries() returned entries {
+      result.size == entries.size and every at, entry in entries { result[at].is_from(entry) }
+    }
+  }
+
   var pairs = List<Pair>()
   for entry in OldTable.entries() {
     number = Fraction.read(entry.factor) else fail BadFactor { entry }
@@ -50,7 +61,13 @@ fn outcome_of(pair: Pair, catalog: Catalog, tolerance: Fraction) -> Outcome {
 
 pub fn Comparison.is_problem(self) -> Bool { @outcome is :refused(_) | :compared(_, _, :wrong) }
 
+pub spec fn Pair.is_named_by(self, row: [Text]) -> Bool {
+  row.size == 7 and row[0] == @product and row[1] == @source and row[2] == @target
+}
+
 fn Comparison.row(self) -> List<Text> {
+  claim @pair.is_named_by(result)
+
   cells: List<Text> = match @outcome {
     :compared(exact, drift, verdict) => [exact.significant(10), drift.text(), verdict.name]
     :refused(obstacle) => ["", "", "refused: {obstacle.text()}"]
@@ -60,6 +77,13 @@ fn Comparison.row(self) -> List<Text> {
 }
 
 pub fn report(comparisons: [Comparison]) -> Text {
+  // It begins with a table that has a header, and then a row for each pair, in order.
+  claim any unicode.format_table(rows, _) returned listing {
+    result.starts_with(listing)
+      and rows.size == comparisons.size + 1
+      and every at, comparison in comparisons { comparison.pair.is_named_by(rows[at + 1]) }
+  }
+
   header: List<Text> = ["product", "from", "to", "old", "new", "old is off", "verdict"]
   rows = [header] + comparisons.map(comparison => comparison.row())
   counts = Verdict.all.map(verdict => {

@@ -6,8 +6,9 @@ import subprocess
 import sys
 from pathlib import Path
 
+PROJECT = Path(__file__).resolve().parent.parent
 sys.dont_write_bytecode = True
-sys.path.insert(0, str(Path(__file__).resolve().parent.parent / "legacy"))
+sys.path.insert(0, str(PROJECT / "legacy"))
 import purchasing_units as old
 
 # What each old unit measures, in base units. This is kept apart from src/kinds.stet on purpose.
@@ -91,6 +92,25 @@ def check_abbreviations():
         assert line[:end_of_new].endswith(f" {number}"), (line, number)
 
 
+def check_pairs():
+    tables = [("", old.FACTORS), *old.PRODUCT_FACTORS.items()]
+    entries = [(name, *pair, factor) for name, table in tables for pair, factor in table.items()]
+
+    # With no definitions, nearly every pair is refused, and still has to be listed.
+    Path("empty.txt").touch()
+    for units in PROJECT / "units.txt", "empty.txt":
+        lines = run("compare", "--units", units, exit_code=1).stdout.splitlines()[1:-2]
+        for line, entry in zip(lines, entries, strict=True):
+            words = " ".join(map(str, entry)).split()
+            assert line.split()[: len(words)] == words, (line, entry)
+
+    # `loops` takes each entry for a step of the old module's, which one under "kg" wouldn't be.
+    for product, source, target, factor in entries:
+        assert (old.resolve(source), old.resolve(target)) == (source, target), (source, target)
+        assert old.factor(source, target, product) == factor, (product, source, target)
+
+
 check_every_unit_is_placed()
 check_kinds()
 check_abbreviations()
+check_pairs()
