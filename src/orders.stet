@@ -6,13 +6,19 @@ import ./drift { Drift, Verdict }
 import ./fraction { Fraction }
 import ./old_table { Answer, OldTable, Request }
 
+// The old module takes " for an inch, but in a CSV it opens a cell that runs on to the next one.
+// The orders in between would be missing from the report.
+type UnitCell = Text
+  where not (it.has(',') and it.has('\n')),
+    "runs into the next row. For inches, write inch and not a quote mark"
+
 // The price is for one of the unit that the order was converted to.
 pub data Order {
   id: Text,
   product: Text = "",
   quantity: Fraction,
-  source: Text,
-  target: Text,
+  source: UnitCell,
+  target: UnitCell,
   price: Fraction? = none,
 }
 

@@ -46,6 +46,22 @@ test "a quantity that isn't a number is refused with its line" {
   ) fails csv.RecordError { column: "quantity", line: 3, .. }
 }
 
+test "a bare inch mark can't swallow the orders that follow it" {
+  expect read("order,quantity,from,to\nA,5,\",cm\nB,6,kg,g\nC,7,\",cm") fails csv.RecordError {
+    column: "from",
+    line: 2,
+    ..,
+  }
+
+  expect read("order,quantity,from,to\nA,5,cm,\"\nB,6,cm,\"") fails csv.RecordError {
+    column: "to",
+    line: 2,
+    ..,
+  }
+
+  expect read("order,quantity,from,to\nA,5,\"\"\"\",cm").map(order => "{order.source}") == [`"`]
+}
+
 test "a quantity beyond the old module's floats is still converted" {
   [result] = reconverted("order,quantity,from,to\nA,1{"0".repeat(400)},ton,lb") else panic("one")
   expect result.outcome
