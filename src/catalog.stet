@@ -112,11 +112,10 @@ fn Catalog.convert_units(
   product: Str,
 ) -> Fraction {
   // The result is exactly the same amount, by the named product's units, density and piece size.
-  claim if succeeds {
-    @scope_named(units.plain_name(product)).is_same_amount(quantity, source, result, target)
-  }
-
   spec own = @scope_named(units.plain_name(product))
+  claim if succeeds { own.is_same_amount(quantity, source, result, target) }
+
+  // Units of one kind always convert, unless they're too large, and no others do.
   claim succeeds
     == (own.can_convert(source)
       and own.can_convert(target)

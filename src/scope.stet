@@ -11,6 +11,8 @@ import ./measure { Bridged, Bridges, Density, Dimension, Measure, Piece }
 import ./refusal { Reason, Refusal }
 import ./units { Amount, Unit }
 
+part scope_terms, scope_lemmas
+
 table Base | dimension: Dimension {
   kilogram | Dimension { weight: 1 }
   metre    | Dimension { length: 1 }
@@ -95,68 +97,6 @@ pub fn Scope.for_product(general: Scope, definitions: [Definition]) -> Scope {
   scope
 }
 
-// Whether it knows nothing about any product.
-pub spec fn Scope.is_general(self) -> Bool {
-  @derived.is_empty() and @bridges.density is none and @bridges.piece is none
-}
-
-// Whether every name of the other scope's stands for the same here.
-pub spec fn Scope.extends(self, other: Scope) -> Bool {
-  every name: Text {
-    other.value_of_name(name) is none or @value_of_name(name) == other.value_of_name(name)
-  }
-}
-
-// Whether the definition's two sides are exactly the same amount.
-pub spec fn Scope.holds(self, definition: Definition) -> Bool {
-  @is_same_amount(
-    definition.left.number, definition.left.unit, definition.right.number, definition.right.unit,
-  )
-}
-
-// Whether each old unit that's defined converts to its own kind, as the gallon does to a volume.
-pub spec fn Scope.keeps_kinds(self) -> Bool {
-  every name: Text { @keeps_kind(name) }
-}
-
-pub spec fn Scope.keeps_kind(self, name: Str) -> Bool {
-  kind = kind_of(name) else return true
-  value = @value_of_name(name) else return true
-  @bridges.kind(value.powers) == @bridges.kind(kind.dimension.powers())
-}
-
-pub proof fn Scope.kind_of_named(self, unit: Unit, name: Str) {
-  require @keeps_kinds(), unit.is_named(name), @kind_of_unit(unit) is not none
-  claim if kind_of(name) is some(kind) {
-    @kind_of_unit(unit) == @bridges.kind(kind.dimension.powers())
-  }
-
-  prove @keeps_kind(name)
-  prove @value_of_factors(unit.powers.entry_list()[..0]) == Exact {}
-}
-
-// What holds with no density or piece size still holds with more units, and with any of those.
-pub proof fn still_holds(general: Scope, scope: Scope, definition: Definition) {
-  require general.bridges.density is none, general.bridges.piece is none
-  require scope.extends(general), general.holds(definition)
-  claim scope.holds(definition)
-
-  keeps_value(general, scope, definition.left.unit.powers.entry_list())
-  keeps_value(general, scope, definition.right.unit.powers.entry_list())
-  left =
-    (general.value_of(definition.left.unit) else Exact {}).scaled(definition.left.number.value())
-  right =
-    (general.value_of(definition.right.unit) else Exact {}).scaled(definition.right.number.value())
-  scope.bridges.equal_is_same_amount(left, right)
-}
-
-proof fn keeps_value(general: Scope, scope: Scope, factors: [MapEntry<Text, measure.Power>]) {
-  require scope.extends(general), general.value_of_factors(factors) is not none
-  claim scope.value_of_factors(factors) == general.value_of_factors(factors)
-
-  if not factors.is_empty() { keeps_value(general, scope, factors[..factors.size - 1]) }
-}
-
 // The first density line gives the density. The first definition that has a count on just one side,
 // as in "dozen = 684 g", gives the size of a piece.
 fn Scope.take_bridge_from(edit self, definition: Definition) {
@@ -173,69 +113,6 @@ fn Scope.take_bridge_from(edit self, definition: Definition) {
     @bridges.piece = piece
     @piece_source = definition
   }
-}
-
-// What one name stands for, in base units.
-pub spec fn Scope.value_of_name(self, name: Str) -> Exact? {
-  if Base.from_name(name) is some(base) { return Exact { powers: base.dimension.powers() } }
-  @find(name)?.measure.value()
-}
-
-pub spec fn Scope.value_of_factors(self, factors: [MapEntry<Text, measure.Power>]) -> Exact? {
-  claim if result is some(value) { value.size.is_nonzero() }
-  claim result is none or every factor in factors { @value_of_name(factor.key) is not none }
-
-  last = factors.last() else return Exact {}
-  others = try @value_of_factors(factors[..factors.size - 1])
-  others.times(try @value_of_name(last.key), last.value)
-}
-
-// What a unit stands for, in base units. It's none if the unit has a name that nothing defines.
-pub spec fn Scope.value_of(self, unit: Unit) -> Exact? {
-  @value_of_factors(unit.powers.entry_list())
-}
-
-pub spec fn Scope.kind_of_unit(self, unit: Unit) -> Powers? {
-  @bridges.kind((try @value_of(unit)).powers)
-}
-
-// Whether the unit is known, and isn't too large to work with.
-pub spec fn Scope.can_convert(self, unit: Unit) -> Bool {
-  @measure(unit) returns found and @bridges.cross(found) succeeds
-}
-
-// Whether `quantity` of `source` is exactly `converted` of `target`.
-pub spec fn Scope.is_same_amount(
-  self,
-  quantity: Fraction,
-  source: Unit,
-  converted: Fraction,
-  target: Unit,
-) -> Bool {
-  @value_of(source) is some(from)
-    and @value_of(target) is some(to)
-    and @bridges.is_same_amount(from.scaled(quantity.value()), to.scaled(converted.value()))
-}
-
-// An amount is only the same as one number of a unit.
-pub proof fn Scope.has_one_answer(
-  self,
-  quantity: Fraction,
-  source: Unit,
-  a: Fraction,
-  b: Fraction,
-  target: Unit,
-) {
-  require @is_same_amount(quantity, source, a, target), @is_same_amount(quantity, source, b, target)
-  claim a.equals(b)
-
-  (from, to) = (@value_of(source) else Exact {}, @value_of(target) else Exact {})
-  exact.cancel_ratio(
-    from.size.times(quantity.value()).times(@bridges.rate(from.powers)),
-    to.size.times(@bridges.rate(to.powers)),
-    a.value(),
-    b.value(),
-  )
 }
 
 pub fn Scope.convert(self, quantity: Fraction, source: Unit, target: Unit) -> Fraction {
