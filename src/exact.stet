@@ -63,7 +63,11 @@ pub proof fn replace_factor(whole: Ratio, was: Ratio, now: Ratio, rest: Ratio) {
     was.top * rest.top * whole.bottom,
     now.bottom,
   )
+
+  // This makes the two right sides equal.
   multiply_both_sides(was.top * now.bottom, now.top * was.bottom, rest.top * whole.bottom)
+
+  // What's left has the old denominator on both sides.
   cancel(whole.top * (now.bottom * rest.bottom), now.top * rest.top * whole.bottom, was.bottom)
 }
 
@@ -73,6 +77,7 @@ pub proof fn replace_factors(a: Ratio, new_a: Ratio, x: Ratio, b: Ratio, new_b: 
   require a.times(x).equals(b.times(y))
   claim new_a.times(x).equals(new_b.times(y))
 
+  // The right side goes first, and then the left.
   replace_factor(a.times(x), b, new_b, y)
   replace_factor(new_b.times(y), a, new_a, x)
 }
@@ -95,6 +100,8 @@ pub proof fn cancel_ratio(whole: Ratio, factor: Ratio, a: Ratio, b: Ratio) {
     factor.top * b.top * whole.bottom,
     a.bottom,
   )
+
+  // The two left sides are the same, so the right sides are equal.
   cancel(a.top * b.bottom, b.top * a.bottom, factor.top * whole.bottom)
 }
 

@@ -6,9 +6,6 @@ pub proof fn Scope.kind_of_named(self, unit: Unit, name: Str) {
   claim if kind_of(name) is some(kind) {
     @kind_of_unit(unit) == @bridges.kind(kind.dimension.powers())
   }
-
-  prove @keeps_kind(name)
-  prove @value_of_factors(unit.powers.entry_list()[..0]) == Exact {}
 }
 
 // What holds with no density or piece size still holds with more units, and with any of those.
@@ -17,7 +14,10 @@ pub proof fn still_holds(general: Scope, scope: Scope, definition: Definition) {
   require scope.extends(general), general.holds(definition)
   claim scope.holds(definition)
 
+  // The left side keeps its value.
   keeps_value(general, scope, definition.left.unit.powers.entry_list())
+
+  // So does the right.
   keeps_value(general, scope, definition.right.unit.powers.entry_list())
   left =
     (general.value_of(definition.left.unit) else Exact {}).scaled(definition.left.number.value())
