@@ -5,7 +5,8 @@ definitions. It still calls their old Python module, legacy/purchasing_units.py,
 abbreviations, and to show where its factors went wrong.
 
 Build it with `stet release -o out/untangle`, which needs Python 3.11 and a C compiler. Ship all of
-out/. The old module is copied in, so build again after you edit it.
+out/. The old module is copied in, so build again after you edit it. If you add a unit to it that
+isn't a pack, give its kind in src/kinds.stet.
 
 ## Commands
 Each but `loops` reads the definitions from units.txt in the current folder, or from `--units FILE`.
@@ -58,19 +59,37 @@ definitions agree. Add `drum = 190 kg` below the olive oil's drum, and the file 
       = 475/458 drum     line 8: drum = 200 l
 
 ## What's proved, and what isn't
-**Proved,** once two units have been given their sizes in base units:
-- Whatever converts from one to the other converts back, to exactly the original quantity.
-- Weight and volume never convert to each other without a density. The general definitions never
-  give one, and a product's only do if they include a density line.
-- With no density or piece size, like units always convert, by the exact ratio of their sizes.
+**Proved,** for any file of definitions that's accepted, any product and any quantity. The proofs
+start once the file's lines and the two units have been read, and end before display rounding.
+src/rules.stet states the first three.
+- Whatever converts from one unit to another converts back, to exactly the original quantity.
+- The old module's weights and volumes never convert to each other unless that product's own section
+  has a density line. Without one, any two units that count pieces alike only convert if they're
+  made of the same base units, so kg/h never becomes l/h.
+- Each definition's left side converts to exactly its right side, unless it's refused as too large.
+  A general one does for every product, and a product's, such as its density, for that product.
+- Every answer is exactly the same amount, by the named product's units, density and piece size.
+  Known units of one kind are only ever refused as too large.
 
-It's also proved that every old pair and every order that was read gets a result.
+**Proved of the reports:** `compare` and `orders` make a row that names each entry that the Python
+listed, or each order that was read, in order. The whole report is then printed, or the exit code is
+3. The proof doesn't cover a row's numbers or verdict, or how the rows are laid out as lines.
 
-**Checked on every run:** each definition holds for the sizes that were derived, a loop that's shown
-as a contradiction multiplies out to its own unit and a number other than 1, and reducing a fraction
-leaves no remainder.
+The proofs say nothing of a run that panics or runs out of memory, and they trust Stet's libraries.
 
-**Only tested:** reading files and abbreviations, choosing a product's definitions, deriving the
-sizes, the value that a density or a piece size gives, finding the loops, rounding, the reports and
-all of the Python. Derived sizes and contradictions are tested against made-up worlds whose true
-sizes are known, and the old table's loops against a search of every chain.
+**Checked on every run:** each definition holds for the sizes that were derived, and each old unit
+has its kind. The proofs above rest on those two checks, and show that no file gets past them, but
+not that a good file is accepted. It's also checked that a loop that's shown as a contradiction
+multiplies out to its own unit and a number other than 1, and that reducing a fraction leaves no
+remainder.
+
+**Only tested:**
+- That definitions that agree are accepted, and that a contradiction is refused with a real loop.
+  The tests use made-up shops whose true sizes are known, and work out each loop again.
+- Abbreviations, and the list of which old unit has which kind. A script tries every unit and every
+  abbreviation in the old module, and checks that `compare` lists every entry of its tables.
+- The old table's loops, against a search of every chain in small tables, for each product.
+- Reading the files and the command line, which product a line is under, matching a product's name
+  whatever its case, passing the right product and units to a conversion, and where "too large"
+  begins.
+- Rounding, verdicts, costs, the layout of the reports, and all of the Python.

@@ -121,5 +121,10 @@ fn Catalog.convert_units(
       and own.can_convert(target)
       and own.kind_of_unit(source) == own.kind_of_unit(target))
 
+  claim if own.kind_of_unit(source) is not none
+      and own.kind_of_unit(source) == own.kind_of_unit(target) {
+    succeeds or fails measure.TooLarge(_)
+  }
+
   @scope_for(product).convert(quantity, source, target)
 }

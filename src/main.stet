@@ -159,6 +159,7 @@ fn report_error(exit_code: u8, message: Str) -> u8 {
 fn main() -> u8 {
   // All of a command's output is printed, or else the exit code says that some was lost.
   claim every run(_) returned output { result == 3 or io.printed() == output.text.bytes }
+  claim run called or cli.read<Options> failed _
 
   options = cli.read<Options>("untangle") catch e { return cli.report(e) }
   output = run(options) catch failure {
