@@ -147,6 +147,20 @@ pub proof fn Bridges.equal_is_same_amount(self, a: Exact, b: Exact) {
   )
 }
 
+// If x and y of a unit are both the same amount as `whole`, then they're equal.
+pub proof fn Bridges.cancel_unit(self, whole: Exact, unit: Exact, x: Ratio, y: Ratio) {
+  require whole.size.bottom != 0, unit.size.is_nonzero()
+  require @is_same_amount(whole, unit.scaled(x)), @is_same_amount(whole, unit.scaled(y))
+  claim x.equals(y)
+
+  exact.cancel_ratio(
+    whole.size.times(@rate(whole.powers)),
+    unit.size.times(@rate(unit.powers)),
+    x,
+    y,
+  )
+}
+
 // If x of `a` is y of `b`, that's also true of units that are equal to those.
 pub proof fn Bridges.replace_units(
   self,

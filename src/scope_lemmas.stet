@@ -46,10 +46,5 @@ pub proof fn Scope.has_one_answer(
   claim a.equals(b)
 
   (from, to) = (@value_of(source) else Exact {}, @value_of(target) else Exact {})
-  exact.cancel_ratio(
-    from.size.times(quantity.value()).times(@bridges.rate(from.powers)),
-    to.size.times(@bridges.rate(to.powers)),
-    a.value(),
-    b.value(),
-  )
+  @bridges.cancel_unit(from.scaled(quantity.value()), to, a.value(), b.value())
 }
