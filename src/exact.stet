@@ -58,6 +58,7 @@ pub proof fn replace_factor(whole: Ratio, was: Ratio, now: Ratio, rest: Ratio) {
   require was.bottom != 0, was.equals(now), whole.equals(was.times(rest))
   claim whole.equals(now.times(rest))
 
+  // Start from the equation for `whole`.
   multiply_both_sides(
     whole.top * (was.bottom * rest.bottom),
     was.top * rest.top * whole.bottom,
@@ -90,11 +91,14 @@ pub proof fn cancel_ratio(whole: Ratio, factor: Ratio, a: Ratio, b: Ratio) {
     whole.equals(factor.times(b))
   claim a.equals(b)
 
+  // Give a's equation the denominator of b.
   multiply_both_sides(
     whole.top * (factor.bottom * a.bottom),
     factor.top * a.top * whole.bottom,
     b.bottom,
   )
+
+  // Give b's equation the denominator of a.
   multiply_both_sides(
     whole.top * (factor.bottom * b.bottom),
     factor.top * b.top * whole.bottom,
