@@ -62,6 +62,16 @@ test "a bare inch mark can't swallow the orders that follow it" {
   expect read("order,quantity,from,to\nA,5,\"\"\"\",cm").map(order => "{order.source}") == [`"`]
 }
 
+test "nor can a ditto mark, or an inch mark in a column that isn't read" {
+  expect read(
+    "order,product,quantity,from,to\nA,flour,1,sack,kg\nB,\",2,sack,kg\nC,\",3,kg,g"
+  ) fails csv.RecordError { column: "product", line: 3, .. }
+
+  expect read(
+    "order,quantity,from,to,size\nA,1,kg,g,\"\nB,2,tn,kg,\nC,3,kg,g,12\""
+  ) fails csv.RecordError { column: "size", line: 2, .. }
+}
+
 test "a quantity beyond the old module's floats is still converted" {
   [result] = reconverted("order,quantity,from,to\nA,1{"0".repeat(400)},ton,lb") else panic("one")
   expect result.outcome
