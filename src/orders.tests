@@ -111,3 +111,43 @@ test "each order has a line of the report, whatever its cells hold" (
   numbers = lines[rows.size + 2].words().filter_map(word => word.to_int())
   expect numbers[0] == rows.size and numbers[1..].sum() == rows.size
 }
+
+// A cell as someone might type it, with no thought for how a CSV is quoted.
+table Typed | text: Str {
+  word      | "1"
+  mark      | `"`
+  opening   | `"1`
+  closing   | `1"`
+}
+
+test "a file is refused, or else each line that was typed is an order" (
+  marks: [(u8, u8, Typed); 2],
+  in_one_column: Bool,
+  has_crlf: Bool,
+) {
+  header: List<Text> = ["note", "order", "product", "quantity", "from", "to", "size"]
+  var rows = [header] + List.filled(3, List<Text>.filled(7, "1"))
+  for (row, column, typed) in marks {
+    at = if in_one_column { marks[0].1 } else { column }
+    rows[row % 4][at % 7] = typed.text
+  }
+
+  file = rows.map(row => row.join(",")).join(if has_crlf { "\r\n" } else { "\n" })
+  orders = read(file) catch _ {
+    expect file.has('"')
+    return
+  }
+
+  // Two marks in one line may quote a cell of it, but never join it to another line.
+  expect orders.size == 3
+}
+
+test "a note that's properly quoted may have commas and several lines" {
+  note = "\"Acme, Inc.\n12 High St, Leeds\""
+  file = each(
+    "note,order,quantity,from,to\n{note},A,1,kg,g\n{note},B,1,kg,g",
+    "order,quantity,from,to,note\nA,1,kg,g,{note}\nB,1,kg,g,{note}",
+  )
+
+  expect read(file).map(order => order.id) == ["A", "B"]
+}
