@@ -38,6 +38,7 @@
   they're added up, and all prices are taken to be in one currency.
 - An order's old quantity is what the old module returns today, to 15 significant digits.
 - An old factor that isn't a number above 0 stops `compare` and `loops`, and a malformed row stops
-  `orders`. So does a unit that runs into the next row, as a bare `"` for an inch would.
+  `orders`. So does a quoted cell in any column that runs into the next row, as a bare `"` for an
+  inch or a ditto would. A row may have several lines, if only one has the commas of a whole row.
 - A loop follows the old module: a product's pair comes before a general one, and a pair with no
   opposite is reversed by dividing. A general loop isn't repeated for each product.

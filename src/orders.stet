@@ -6,27 +6,57 @@ import ./drift { Drift, Verdict }
 import ./fraction { Fraction }
 import ./old_table { Answer, OldTable, Request }
 
-// The old module takes " for an inch, but in a CSV it opens a cell that runs on to the next one.
-// The orders in between would be missing from the report.
-type UnitCell = Text
-  where not (it.has(',') and it.has('\n')),
-    "runs into the next row. For inches, write inch and not a quote mark"
-
 // The price is for one of the unit that the order was converted to.
 pub data Order {
   id: Text,
   product: Text = "",
   quantity: Fraction,
-  source: UnitCell,
-  target: UnitCell,
+  source: Text,
+  target: Text,
   price: Fraction? = none,
 }
 
 Order is csv.Csv { id as "order", source as "from", target as "to" }
 
 pub fn read(text: Str) -> List<Order> {
+  require_separate_rows(text)
   options = csv.RecordOptions { allow_missing: ["product", "price"], trim_cells: true }
   csv.decode<Order>(text, ',', options)
+}
+
+// People write " for an inch or for a ditto, but in a CSV it opens a cell that runs on to the next
+// one. The orders in between would be missing from the report.
+fn require_separate_rows(text: Str) {
+  var rows = csv.named_reader(text, ','), has_orders = false
+  header_line = rows.line
+  while rows.next() {
+    has_orders = true
+    if first_with_line_break(rows.row) is some(at) and is_several_rows(rows.row) {
+      fail stray_quote(rows.names[at], rows.line)
+    }
+  }
+
+  // A header that has swallowed every order may have any number of cells.
+  if first_with_line_break(rows.names) is not none
+      and (is_several_rows(rows.names) or not has_orders) {
+    fail stray_quote("the header", header_line)
+  }
+}
+
+fn first_with_line_break(cells: [Text]) -> Int? { cells.find_where(cell => cell.has('\n')) }
+
+// A note may have several lines too, but they don't each have the commas of a whole row.
+fn is_several_rows(cells: [Text]) -> Bool {
+  cells.join(",").lines().count(line => line.count(",") >= cells.size - 1) > 1
+}
+
+fn stray_quote(column: Str, line: Int) -> csv.RecordError {
+  csv.RecordError {
+    column,
+    line,
+    message: "a quote mark runs into the next row",
+    hint: "write inches and dittos out in words",
+  }
 }
 
 pub type Outcome =

@@ -72,6 +72,12 @@ test "nor can a ditto mark, or an inch mark in a column that isn't read" {
   ) fails csv.RecordError { column: "size", line: 2, .. }
 }
 
+test "nor can a quote mark in the header" {
+  rest = each("A,1,kg,g,5\"\nB,1,kg,g,5", "A,1,kg,g\",5")
+  expect read("order,quantity,from,to,\"\n{rest}") fails csv.RecordError { line: 1, .. }
+  expect read("order,\"unit\nsize\",quantity,from,to\nA,5,1,kg,g").size == 1
+}
+
 test "a quantity beyond the old module's floats is still converted" {
   [result] = reconverted("order,quantity,from,to\nA,1{"0".repeat(400)},ton,lb") else panic("one")
   expect result.outcome
@@ -113,11 +119,15 @@ test "each order has a line of the report, whatever its cells hold" (
 }
 
 // A cell as someone might type it, with no thought for how a CSV is quoted.
-table Typed | text: Str {
-  word      | "1"
-  mark      | `"`
-  opening   | `"1`
-  closing   | `1"`
+type Typed = plain | mark | opening | closing
+
+fn Typed.write(self, cell: Str) -> Text {
+  match self {
+    :plain => cell
+    :mark => `"`
+    :opening => "\"{cell}"
+    :closing => "{cell}\""
+  }
 }
 
 test "a file is refused, or else each line that was typed is an order" (
@@ -129,7 +139,7 @@ test "a file is refused, or else each line that was typed is an order" (
   var rows = [header] + List.filled(3, List<Text>.filled(7, "1"))
   for (row, column, typed) in marks {
     at = if in_one_column { marks[0].1 } else { column }
-    rows[row % 4][at % 7] = typed.text
+    rows[row % 4][at % 7] = typed.write(rows[row % 4][at % 7])
   }
 
   file = rows.map(row => row.join(",")).join(if has_crlf { "\r\n" } else { "\n" })
