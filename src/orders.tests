@@ -161,3 +161,8 @@ test "a note that's properly quoted may have commas and several lines" {
 
   expect read(file).map(order => order.id) == ["A", "B"]
 }
+
+test "a product and a price are read from columns that have a capital" {
+  [order] = read("order,Product,quantity,from,to,Price\nA,Oil,1,l,kg,2") else panic("one order")
+  expect order.product == "Oil" and order.price == number("2")
+}
