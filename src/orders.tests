@@ -1,3 +1,4 @@
+import random
 import ./definitions { Definitions }
 import ./helpers { number }
 
@@ -165,4 +166,47 @@ test "a note that's properly quoted may have commas and several lines" {
 test "a product and a price are read from columns that have a capital" {
   [order] = read("order,Product,quantity,from,to,Price\nA,Oil,1,l,kg,2") else panic("one order")
   expect order.product == "Oil" and order.price == number("2")
+}
+
+type Heading = lower | capital | upper | padded
+
+fn Heading.write(self, name: Str) -> Text {
+  match self {
+    :lower => name
+    :capital => "{name[..1].upper_ascii()}{name[1..]}"
+    :upper => name.upper_ascii()
+    :padded => " {name.upper_ascii()} "
+  }
+}
+
+test "every column is read, however its heading is written and wherever it is" (
+  headings: [Heading; 6],
+  seed: u64,
+  has_byte_order_mark: Bool,
+  has_blank_line: Bool,
+) {
+  var columns = [
+    ("order", "Po"),
+    ("product", "Oil"),
+    ("quantity", "3"),
+    ("from", "L"),
+    ("to", "Kg"),
+    ("price", "2"),
+  ]
+
+  var rng = random.new(seed)
+  rng.shuffle(edit columns)
+  header = List.filled_by(6, at => headings[at].write(columns[at].0)).join(",")
+  start =
+    "{if has_byte_order_mark { "\u{feff}" } else { "" }}{if has_blank_line { "\n" } else { "" }}"
+  expect read("{start}{header}\n{columns.map(column => column.1).join(",")}") == [
+    Order {
+      id: "Po",
+      product: "Oil",
+      quantity: number("3"),
+      source: "L",
+      target: "Kg",
+      price: number("2"),
+    },
+  ]
 }
