@@ -30,7 +30,8 @@ Three reports show the damage:
 
 An error of up to 0.1% is marked `rounding` and a larger one `wrong`, which `--tolerance PERCENT`
 changes. Orders are a CSV with the columns order, quantity, from and to, and optionally product and
-price. A price is for one of the `to` unit, and the report adds up what the old factors cost.
+price, in any case. Other columns are ignored. A price is for one of the `to` unit, and the report
+adds up what the old factors cost.
 
 The exit code is 1 if something is refused, wrong or can't be compared, 2 for a bad command line or
 a file that can't be read, and 3 if output was lost.

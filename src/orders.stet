@@ -21,7 +21,21 @@ Order is csv.Csv { id as "order", source as "from", target as "to" }
 pub fn read(text: Str) -> List<Order> {
   require_separate_rows(text)
   options = csv.RecordOptions { allow_missing: ["product", "price"], trim_cells: true }
-  csv.decode<Order>(text, ',', options)
+  csv.decode<Order>(with_plain_headings(text), ',', options)
+}
+
+// Puts our headings in lower case. A column that may be missing would otherwise go unnoticed.
+fn with_plain_headings(text: Str) -> Text {
+  var header = csv.reader(text, ','), changes = List<csv.Change>()
+  if not header.next() { return text }
+  for column, heading in header.row {
+    name = heading.trim().lower_ascii()
+    if csv.column_names<Order>().has(name) { changes.push(:set(header.row_number, column, name)) }
+  }
+
+  csv.with_changes(text, csv.Writer.for_programs(','), changes) catch csv.MissingRow(_) {
+    panic("the header was just read")
+  }
 }
 
 // People write " for an inch or for a ditto, but in a CSV it opens a cell that runs on to the next
