@@ -45,6 +45,16 @@ test "no pack or piece stands in for a density" {
   expect refusal_text("[oil]\n{packs}\ndensity = 916 g/l") == "accepted"
 }
 
+test "a piece can't be a density in disguise, or a bare number" {
+  lines = each(
+    "ea = 0.916 kg/l\ntin = 5 l*ea",
+    "drum = 200 l\ndrum = 183.2 kg/ea",
+    "sack = 25 kg\nsack = 20 kg/ea",
+  )
+
+  expect refusal_text("[oil]\n{lines}").contains("equates different kinds")
+}
+
 test "a product can't make a volume a weight, even by way of its pieces" {
   lines = each("gal = 12 lb", "gal = 4 ea\nea = 3 lb")
   expect refusal_text("[honey]\n{lines}") == "line 6: the gallon has to be defined as a volume"
