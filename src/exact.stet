@@ -34,6 +34,11 @@ pub spec fn Powers.times(self, other: Powers, exponent: Int) -> Powers {
   }
 }
 
+// Whether they'd be the same if pieces weren't counted, and a weight were as good as a volume.
+pub spec fn Powers.is_alike_in_bulk(self, other: Powers) -> Bool {
+  @length + 3 * @weight == other.length + 3 * other.weight and @time == other.time
+}
+
 // An amount in base units.
 pub spec data Exact { size: Ratio = Ratio {}, powers: Powers = Powers {} }
 

@@ -244,6 +244,13 @@ pub fn Bridges.convert(self, quantity: Fraction, source: Measure, target: Measur
     source.dimension == target.dimension
   }
 
+  // Nor does a piece do a density's work, as from l*each to kg, or come and go for nothing.
+  claim if succeeds
+      and @density is none
+      and source.dimension.powers().is_alike_in_bulk(target.dimension.powers()) {
+    source.dimension == target.dimension
+  }
+
   // Where nothing is known about a product, like units always convert, by the ratio of their sizes.
   claim if @piece is none and @density is none and source.dimension == target.dimension {
     succeeds and result.is_scaled(quantity, source.size, target.size)

@@ -74,7 +74,8 @@ pub fn keeps_weight_from_volume(
 }
 
 // Nor do any other units, even inside compound ones, as from kg/h to l/h. With no density line, two
-// units that count pieces alike only convert if they have the same powers of the base units.
+// units that count pieces alike only convert if they have the same powers of the base units. So do
+// two that are alike but for pieces, weight and volume, such as l*each and kg.
 pub fn keeps_dimensions(
   definitions: Definitions,
   quantity: Fraction,
@@ -92,7 +93,7 @@ pub fn keeps_dimensions(
     own.value_of(source) is some(from)
       and own.value_of(target) is some(to)
       and (has_density_line(definitions, name)
-        or from.powers.count != to.powers.count
+        or (from.powers.count != to.powers.count and not from.powers.is_alike_in_bulk(to.powers))
         or from.powers == to.powers)
   )
 }
