@@ -66,7 +66,8 @@ src/rules.stet states the first three.
 - Whatever converts from one unit to another converts back, to exactly the original quantity.
 - The old module's weights and volumes never convert to each other unless that product's own section
   has a density line. Without one, any two units that count pieces alike only convert if they're
-  made of the same base units, so kg/h never becomes l/h.
+  made of the same base units, so kg/h never becomes l/h. Nor can a piece size stand in for a
+  density, so l*each never becomes kg.
 - Each definition's left side converts to exactly its right side, unless it's refused as too large.
   A general one does for every product, and a product's, such as its density, for that product.
 - Every answer is exactly the same amount, by the named product's units, density and piece size.

@@ -54,6 +54,12 @@ pub fn Dimension.times(self, other: Dimension, power: Power) -> Dimension {
 
 pub fn Dimension.is_density(self) -> Bool { self == Dimension { weight: 1, length: -3 } }
 
+// One piece against something that it could be. It can't be a bare number, or any other power of a
+// density, which would link weight to volume.
+pub fn Dimension.is_piece_size(self) -> Bool {
+  (@count == 1 or @count == -1) and (@length + 3 * @weight != 0 or @time != 0)
+}
+
 // Whether the only difference is that one has a weight where the other has a volume.
 pub fn Dimension.differs_by_density(self, other: Dimension) -> Bool {
   @weight != other.weight
@@ -89,7 +95,7 @@ pub fn Measure.times(self, other: Measure, power: Power) -> Measure {
 // product, such as 57 g / 1 each, so multiplying by it changes the unit and not the amount.
 pub data Bridges { piece: Piece? = none, density: Density? = none }
 
-pub type Piece = Measure where it.dimension.count == 1 or it.dimension.count == -1
+pub type Piece = Measure where it.dimension.is_piece_size()
 pub type Density = Measure where it.dimension.is_density()
 
 // A measure with its pieces and its weight traded away, and the power of each bridge that did that.
@@ -145,6 +151,20 @@ pub proof fn Bridges.equal_is_same_amount(self, a: Exact, b: Exact) {
     b.size.top * a.size.bottom,
     rate.top * rate.bottom,
   )
+}
+
+// Trading pieces changes the bulk or the time, so powers that are alike traded as many of them.
+proof fn Bridges.counts_agree(self, a: Powers, b: Powers) {
+  claim if @without_pieces(a) == @without_pieces(b) and a.is_alike_in_bulk(b) { a == b }
+
+  if @piece is some(piece) and @without_pieces(a) == @without_pieces(b) and a.is_alike_in_bulk(b) {
+    Dimension { weight, length, count, time } = piece.dimension
+    exact.cancel(
+      a.count * count,
+      b.count * count,
+      if time != 0 { time } else { length + 3 * weight },
+    )
+  }
 }
 
 // If x and y of a unit are both the same amount as `whole`, then they're equal.
@@ -259,6 +279,7 @@ pub fn Bridges.convert(self, quantity: Fraction, source: Measure, target: Measur
   (from, to) = (@cross(source).measure, @cross(target).measure)
   if from.dimension.differs_by_density(to.dimension) { fail Mismatch.needs_density }
   if from.dimension != to.dimension { fail Mismatch.different_kinds }
+  proof @counts_agree(source.dimension.powers(), target.dimension.powers())
   converted = quantity.times_ratio(from.size, to.size)
   proof exact.replace_factors(
     from.size.value(),
