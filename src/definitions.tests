@@ -33,3 +33,9 @@ test "each kind of mistake is reported with its line" {
   expect mistake_in(each("a/b = 1 kg", "a^2 = 1 kg")) == :compound_name
   expect mistake_in("density = 1 kg/l") == :general_density
 }
+
+test "a comment ends at a bare carriage return" {
+  definitions = Definitions.read("# Weights\rlb = 0.45 kg\rlb = 0.5 kg\r")
+  expect equations(definitions.general)
+    == ["line 2: 1 pound = 0.45 kilogram", "line 3: 1 pound = 0.5 kilogram"]
+}
