@@ -39,3 +39,28 @@ test "a comment ends at a bare carriage return" {
   expect equations(definitions.general)
     == ["line 2: 1 pound = 0.45 kilogram", "line 3: 1 pound = 0.5 kilogram"]
 }
+
+table Ending | text: Str {
+  lf         | "\n"
+  crlf       | "\r\n"
+  cr         | "\r"
+}
+
+table Content | text: Str {
+  comment     | "# note"
+  definition  | "a = 2 kg"
+  both        | "a = 2 kg # note"
+  blank       | " "
+}
+
+test "every definition is read with its own line, however the lines end" (
+  lines: List<(Content, Ending)>,
+) {
+  var file = "", expected = List<Text>()
+  for at, (content, ending) in lines {
+    file.add("{content.text}{ending.text}")
+    if content is :definition | :both { expected.push("line {at + 1}: 1 a = 2 kilogram") }
+  }
+
+  expect equations(Definitions.read(file).general) == expected
+}
