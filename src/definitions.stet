@@ -41,7 +41,10 @@ pub data BadLine { line: Int, mistake: Mistake }
 
 pub fn Definitions.read(text: Str) -> Definitions {
   var definitions = Definitions {}, product: Text? = none
-  for index, whole_line in text.trim_prefix("\u{feff}").lines() {
+
+  // A bare CR ends a line too, or a comment would hide the lines after it.
+  unified = text.replace("\r\n", "\n").replace("\r", "\n")
+  for index, whole_line in unified.trim_prefix("\u{feff}").lines() {
     line = index + 1
     content = without_comment(whole_line)
     if content.is_empty() { continue }
