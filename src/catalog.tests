@@ -81,6 +81,18 @@ test "a product can't contradict itself or a general unit" {
   expect refusal_text("[buns]\n{lines}").contains("contradict")
 }
 
+test "a contradiction can't hide behind another way to type the same name" {
+  lines = each(
+    "[caf\u{e9}]\nsack = 60 kg\n[cafe\u{301}]\nsack = 69 kg",
+    "[Weißbier]\ncase = 10 l\n[WEISSBIER]\ncase = 12 l",
+    "[olive oil]\ncase = 10 l\n[olive\u{a0}oil]\ncase = 12 l",
+    "half pallet = 10 kg\nhalf  pallet = 12 kg",
+    "\u{feff}lb = 0.5 kg",
+  )
+
+  expect refusal_text(lines).contains("contradict")
+}
+
 test "a density has to be a weight over a volume" {
   expect refusal_text("[oil]\ndensity = {each("1 l/kg", "1 kg", "1 kg/m^2")}")
     == "line 6: a density is a weight over a volume, as in 0.916 kg/l"
