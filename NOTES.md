@@ -21,7 +21,9 @@
 ## Other rules
 - A product adds to the general definitions and can't override them. So a pack whose size varies,
   such as the case, is defined only under products.
-- A product with no section of its own uses the general definitions. Names ignore case.
+- A product with no section of its own uses the general definitions.
+- Names ignore case, the kind and number of spaces between words, invisible characters, and how an
+  accent is typed. The old module still gets an order's names as they were written.
 - A product's definition with a count on one side only, such as `tray = 30 each` beside
   `tray = 1710 g`, gives the size of a piece. A piece can't be a bare number or a density, so
   `drum = 183.2 kg/ea` is refused beside `drum = 200 l`.

@@ -91,7 +91,6 @@ remainder.
 - Abbreviations, and the list of which old unit has which kind. A script tries every unit and every
   abbreviation in the old module, and checks that `compare` lists every entry of its tables.
 - The old table's loops, against a search of every chain in small tables, for each product.
-- Reading the files and the command line, which product a line is under, matching a product's name
-  whatever its case, passing the right product and units to a conversion, and where "too large"
-  begins.
+- Reading the files and the command line, which product a line is under, matching a name however
+  it's typed, passing the right product and units to a conversion, and where "too large" begins.
 - Rounding, verdicts, costs, the layout of the reports, and all of the Python.

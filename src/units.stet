@@ -64,13 +64,17 @@ pub fn Unit.text(self) -> Text {
   text
 }
 
-// The names of products and of new units are the same whatever their case.
-pub fn plain_name(text: Str) -> Text { unicode.lower(unicode.trim(text)) }
+// Names that read the same are the same, whatever their case, spacing or invisible characters.
+// Otherwise two that look alike could be given sizes that contradict each other.
+pub fn plain_name(text: Str) -> Text {
+  visible = unicode.split_where(text, char => unicode.is_default_ignorable(char)).join("")
+  unicode.name_key(unicode.words(visible).join(" "))
+}
 
 // Returns the full name for an abbreviation of the old module's. Any other name stands for itself.
 pub fn read_name(text: Str) -> Text? {
-  if OldTable.resolve(text) is some(name) { return name }
   name = plain_name(text)
+  if OldTable.resolve(name) is some(full_name) { return full_name }
   if name.is_empty() or starts_with_number(name) or name.find_in(operators) is not none {
     return none
   }
