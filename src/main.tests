@@ -1,5 +1,6 @@
 // These tests run the real main, with the real Python, on a simulated machine.
 import server/scenarios { CommandResult, run_command, start_command, write_file }
+import ./old_table { Entry }
 
 const team_units: [u8] = embed "../units.txt"
 
@@ -93,6 +94,19 @@ test "loops need no definitions, and only fail the run beyond the tolerance" wit
     expect result.stdout.starts_with("1 case of copy paper comes back off by -50% (wrong)\n")
     expect run_command("loops --tolerance 50").exit_code == 0
   })
+}
+
+fn loops_in(entries: [Entry]) -> Output {
+  OldTable.entries.answer_next(entries)
+  find_loops(Audit { tolerance: none })
+}
+
+test "entries that the old module never looks up make no loop" {
+  (product, pound) = each(("", "lb"), ("Flour", "pound"))
+  expect loops_in([
+    Entry { product, source: "kilogram", target: pound, factor: "2.2" },
+    Entry { product, source: pound, target: "kilogram", factor: "0.5" },
+  ]) == Output { text: "Every chain of old conversions returns to its start.\n" }
 }
 
 const sample_orders: [u8] = embed "../examples/orders.csv"
