@@ -109,6 +109,42 @@ test "entries that the old module never looks up make no loop" {
   ]) == Output { text: "Every chain of old conversions returns to its start.\n" }
 }
 
+// What someone might type as a key of the old table, and whether the old module would ever find it.
+table UnitKey  | text: Str  | is_found: Bool {
+  kilogram     | "kilogram" | true
+  pound        | "pound"    | true
+  sack         | "sack"     | true
+  abbreviation | "kg"       | false
+  capital      | "Pound"    | false
+  plural       | "sacks"    | false
+  unknown      | "stone"    | false
+}
+
+table ProductKey | text: Str | is_found: Bool {
+  general        | ""        | true
+  flour          | "flour"   | true
+  capital        | "Flour"   | false
+  padded         | "flour "  | false
+}
+
+type Keys = (ProductKey, UnitKey, UnitKey)
+
+fn entry_at(keys: Keys, is_double: Bool) -> Entry {
+  (product, source, target) = keys
+  factor = if is_double { "2" } else { "1" }
+  Entry { product: product.text, source: source.text, target: target.text, factor }
+}
+
+test "the loops are those of just the entries that the old module finds" (drawn: Map<Keys, Bool>) {
+  var found = copy drawn
+  found.retain(
+    ((product, source, target), _) => product.is_found and source.is_found and target.is_found
+  )
+  OldTable.entries.answer_next(found.map(entry_at))
+  expected = loops.report(loops.failing(load_pairs()), Audit { tolerance: none }.percent())
+  expect loops_in(drawn.map(entry_at)).text == expected
+}
+
 const sample_orders: [u8] = embed "../examples/orders.csv"
 
 test "past orders are reconverted, and the exit code says whether any needs a look" with scenarios {
