@@ -45,3 +45,5 @@
   inch or a ditto would. A row may have several lines, if only one has the commas of a whole row.
 - A loop follows the old module: a product's pair comes before a general one, and a pair with no
   opposite is reversed by dividing. A general loop isn't repeated for each product.
+- An old entry that the old module never finds, such as one under "kg" or "Flour", is in no loop.
+  `compare` still lists it.

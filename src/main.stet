@@ -103,7 +103,7 @@ fn compare(catalog: Catalog, audit: Audit) -> Output {
 }
 
 fn find_loops(audit: Audit) -> Output {
-  failing = loops.failing(load_pairs())
+  failing = loops.failing(load_pairs().filter(pair => pair.is_looked_up()))
   Output {
     text: loops.report(failing, audit.percent()),
     has_problems: failing.any(each => each.is_problem(audit.percent())),

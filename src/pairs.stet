@@ -34,6 +34,13 @@ pub fn old_pairs() -> List<Pair> {
   pairs
 }
 
+// The old module only looks for full names, under a product that's trimmed and in lower case.
+pub fn Pair.is_looked_up(self) -> Bool {
+  OldTable.resolve(@source) == @source
+    and OldTable.resolve(@target) == @target
+    and unicode.lower(unicode.trim(@product)) == @product
+}
+
 pub type Outcome = compared(exact: Fraction, drift: Drift, verdict: Verdict) | refused(Obstacle)
 
 pub data Comparison { pair: Pair, outcome: Outcome }

@@ -104,7 +104,7 @@ def check_pairs():
             words = " ".join(map(str, entry)).split()
             assert line.split()[: len(words)] == words, (line, entry)
 
-    # `loops` takes each entry for a step of the old module's, which one under "kg" wouldn't be.
+    # `loops` leaves out an entry that's never looked up, as one under "kg" is. This table has none.
     for product, source, target, factor in entries:
         assert (old.resolve(source), old.resolve(target)) == (source, target), (source, target)
         assert old.factor(source, target, product) == factor, (product, source, target)
