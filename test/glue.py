@@ -1,7 +1,9 @@
 #!/usr/bin/env python3
 """Tries src/old_table.py on other tables than today's, since the team may edit the old module."""
+import itertools
 import sys
 from collections import namedtuple
+from decimal import Decimal
 from fractions import Fraction
 from pathlib import Path
 from types import SimpleNamespace
@@ -26,6 +28,13 @@ import purchasing_units as old
 
 PAIR = ("dozen", "each")
 
+# What someone might type as a factor, and the number that it stands for.
+NUMBERS = [
+    (12, "12"), (0.1, "1/10"), (1e-7, "1/10000000"), (1e22, 10**22), (10**400, 10**400),
+    (Fraction(1, 3), "1/3"), (Decimal("2.50"), "5/2"), (0, 0), (0.0, 0), (-2, -2),
+]
+NOT_NUMBERS = [None, "12", (4, 5), float("nan"), float("inf")]
+
 
 def check_a_factor_of_zero():
     old.FACTORS, old.PRODUCT_FACTORS = {PAIR: 0}, {}
@@ -42,6 +51,34 @@ def check_a_product_with_no_name():
     assert old_table.entries() == [Entry("", *PAIR, "12"), Entry("(no product)", *PAIR, "13")]
 
 
+def number_in(text):
+    try:
+        return None if "e" in text.lower() else Fraction(text)  # Stet's side reads no exponent.
+    except ValueError:
+        return None
+
+
+def check_every_kind_of_entry():
+    """Each entry is listed with its exact number or with none, and each order gets an answer."""
+    factors = [(factor, Fraction(number)) for factor, number in NUMBERS]
+    factors += [(factor, None) for factor in NOT_NUMBERS]
+    for (factor, number), product in itertools.product(factors, ["", "eggs", "Eggs"]):
+        old.FACTORS, old.PRODUCT_FACTORS = {PAIR: factor}, {product: {PAIR: factor}}
+        general, own = old_table.entries()
+        assert general.product == "" and own.product != "", (general, own)
+        assert number_in(general.factor) == number_in(own.factor) == number, (factor, general)
+
+        for source, target in PAIR, PAIR[::-1]:
+            answer = old_table.convert(Request(product, "5", source, target))
+            try:
+                expected = Fraction(f"{old.convert(5.0, source, target, product):.15g}")
+            except Exception:
+                assert answer in (Answer.bad_factor, Answer.out_of_range), (factor, answer)
+            else:
+                assert answer == expected, (factor, answer)
+
+
 check_a_factor_of_zero()
 check_a_fraction()
 check_a_product_with_no_name()
+check_every_kind_of_entry()
