@@ -40,10 +40,13 @@
 - Display rounds a half away from zero. Each order's overcharge is rounded to two places before
   they're added up, and all prices are taken to be in one currency.
 - An order's old quantity is what the old module returns today, to 15 significant digits.
-- An old factor that isn't a number above 0 stops `compare` and `loops`, and a malformed row stops
-  `orders`. So does a quoted cell in any column that runs into the next row, as a bare `"` for an
-  inch or a ditto would. A row may have several lines, if only one has the commas of a whole row.
+- An old factor that isn't a number above 0 stops `compare` and `loops`. An order on which the old
+  module fails is listed as not compared.
+- A malformed row stops `orders`. So does a quoted cell in any column that runs into the next row,
+  as a bare `"` for an inch or a ditto would. A row may have several lines, if only one of them has
+  the commas of a whole row.
 - A loop follows the old module: a product's pair comes before a general one, and a pair with no
   opposite is reversed by dividing. A general loop isn't repeated for each product.
 - An old entry that the old module never finds, such as one under "kg" or "Flour", is in no loop.
   `compare` still lists it.
+- Old entries under a product named "" are shown under "(no product)".

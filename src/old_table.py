@@ -18,12 +18,22 @@ def resolve(spelling):
         return None
 
 
+def factor_text(factor):
+    # str gives 0.4536 as it was typed, and not the binary fraction that's nearest to it.
+    if isinstance(factor, (float, Decimal)):
+        return without_exponent(str(factor))
+    # Anything else keeps its quotes or brackets, so that it isn't read as a number.
+    return str(factor) if isinstance(factor, Fraction) else repr(factor)
+
+
 def entries():
-    tables = {"": purchasing_units.FACTORS, **purchasing_units.PRODUCT_FACTORS}
+    tables = [("", purchasing_units.FACTORS)]
+    for product, table in purchasing_units.PRODUCT_FACTORS.items():
+        # A table under "" only serves orders that have no product, so it isn't a general one.
+        tables.append((product or "(no product)", table))
     return [
-        # repr gives 0.4536 as it was typed, and not the binary fraction that's nearest to it.
-        Entry(product, source, target, without_exponent(repr(factor)))
-        for product, table in tables.items()
+        Entry(product, source, target, factor_text(factor))
+        for product, table in tables
         for (source, target), factor in table.items()
     ]
 
@@ -40,6 +50,8 @@ def convert(request):
         return Answer.unknown_unit
     except purchasing_units.NoFactor:
         return Answer.no_factor
+    except (ArithmeticError, TypeError):
+        return Answer.bad_factor
 
     if not math.isfinite(converted):
         return Answer.out_of_range

@@ -8,7 +8,7 @@ pub data Entry { product: Text, source: Text, target: Text, factor: Text }
 
 pub data Request { product: Text, quantity: Text, source: Text, target: Text }
 
-pub type Answer = converted(Text) | unknown_unit | no_factor | out_of_range
+pub type Answer = converted(Text) | unknown_unit | no_factor | bad_factor | out_of_range
 
 pub port OldTable {
   // Returns the full name of the unit that `spelling` stands for.

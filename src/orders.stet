@@ -120,6 +120,7 @@ fn old_quantity(order: Order) -> Fraction {
     :converted(digits) => Fraction.read(digits) else panic("the glue writes a plain decimal")
     :unknown_unit => fail NoOldAnswer { reason: "the old module doesn't know the unit" }
     :no_factor => fail NoOldAnswer { reason: "the old module has no factor" }
+    :bad_factor => fail NoOldAnswer { reason: "the old module can't use its factor" }
     :out_of_range => fail NoOldAnswer { reason: "too large for the old module" }
   }
 }

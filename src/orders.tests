@@ -85,6 +85,12 @@ test "a quantity beyond the old module's floats is still converted" {
     == :no_old_answer(number("2{"0".repeat(403)}"), "too large for the old module")
 }
 
+test "an order is still converted if its old factor can't be used" {
+  OldTable.convert.answer_next(:bad_factor)
+  expect reconverted("order,quantity,from,to\nA,1,ton,lb").map(each => each.outcome)
+    == [Outcome.no_old_answer(number("2000"), "the old module can't use its factor")]
+}
+
 table Cell  | text: Str {
   empty     | ""
   kilogram  | "kg"
