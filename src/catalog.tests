@@ -103,6 +103,13 @@ test "a unit that's too large to convert is refused, in a definition and in a co
   expect catalog_of("[oil]\ndensity = 1 kg/l").factor("kg^400", "kg^400", "oil") fails :too_large
 }
 
+test "a unit may have a power of 1,000, or a size of 19,000 digits" {
+  size = "7".repeat(19_000)
+  expect catalog_of("heap = {size} kg").factor("heap", "kg", "") == size
+  expect catalog_of("").factor("g^1000", "kg^1000", "") == "0.{"0".repeat(2999)}1"
+  expect refusal_text("heap = {"7".repeat(21_000)} kg").ends_with("too large to work with")
+}
+
 // A made-up world in which every size is a power of two, so the model only adds exponents. All of
 // its units measure one product, whose density and pieces make each of them a power of a length.
 type Small = Int where -2 <= it <= 2

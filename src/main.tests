@@ -160,3 +160,23 @@ test "past orders are reconverted, and the exit code says whether any needs a lo
     expect run_command("orders bad.csv").exit_code == 2
   })
 }
+
+test "an order that's off by 0.1% is rounding, unless --tolerance says less" with scenarios {
+  with_tool(() => {
+    // The old table has 1 kg to the litre.
+    write_file("units.txt", "[at]\ndensity = 1000/1001 kg/l\n[over]\ndensity = 0.999 kg/l")
+    write_file("at.csv", "order,product,quantity,from,to\nA,at,1,l,kg\n")
+    write_file("over.csv", "order,product,quantity,from,to\nA,over,1,l,kg\n")
+    expect run_command("orders at.csv").exit_code == 0
+    expect run_command("orders over.csv").exit_code == 1
+    expect run_command("orders at.csv --tolerance 0.09").exit_code == 1
+    expect run_command("orders over.csv --tolerance 0.11").exit_code == 0
+  })
+}
+
+test "compare only fails the run for a pair that's wrong" {
+  catalog = Catalog.of(Definitions.read("lb = 0.45359237 kg"))
+  (factor, is_wrong) = each(("0.45359237", false), ("0.4536", false), ("0.45", true))
+  OldTable.entries.answer_next([Entry { product: "", source: "pound", target: "kilogram", factor }])
+  expect compare(catalog, Audit { tolerance: none }).has_problems == is_wrong
+}
