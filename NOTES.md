@@ -7,6 +7,17 @@
 - **Which of the old table's loops should be shown?** A table can have exponentially many. We show
   the shortest loop that each entry closes with the entries before it, if it doesn't return to its
   start. If none is shown, then no chain of any length fails.
+- **Should the tolerance of `loops` cover every chain?** It only judges the loops that are shown, in
+  the direction shown. So "0 wrong" allows a longer or a reversed chain that's further off: the loop
+  that loses 50% gains 100% the other way. Only `--tolerance 0` speaks for every chain.
+- **Should a line define a unit on its right?** It only defines the one on its left. So
+  `kg = 2.2 lb` beside `kg = 2.3 lb` is refused because nothing defines the pound, and a loop is
+  only shown once something does. The alternative is to solve the lines for any unit in them.
+- **Should a product link more kinds of unit?** It has one density and one piece size. So a tile
+  can't have both an area and a weight, though the two don't contradict each other.
+- **Should an unknown name be refused?** A misspelled left side defines a new unit, which
+  contradicts nothing, and a misspelled `product` or `price` heading is ignored as an extra column.
+  The alternative is to make people declare new units, and to allow no extra columns.
 
 ## Rules that must always hold
 1. Converting to another unit and back gives exactly the original quantity, before display rounding.
@@ -39,7 +50,8 @@
   unit into. Quantities have no limit, and may be zero or negative.
 - Display rounds a half away from zero. Each order's overcharge is rounded to two places before
   they're added up, and all prices are taken to be in one currency.
-- An order's old quantity is what the old module returns today, to 15 significant digits.
+- An order's old quantity is what the old module returns today, to 15 significant digits. So 1 ft
+  in yards counts as rounding, or as wrong under `--tolerance 0`, though its factor is exact.
 - An old factor that isn't a number above 0 stops `compare` and `loops`. An order on which the old
   module fails is listed as not compared.
 - A malformed row stops `orders`. So does a quoted cell in any column that runs into the next row,

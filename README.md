@@ -34,7 +34,8 @@ price, in any case. Other columns are ignored. A price is for one of the `to` un
 adds up what the old factors cost.
 
 The exit code is 1 if something is refused, wrong or can't be compared, 2 for a bad command line or
-a file that can't be read, and 3 if output was lost.
+a file that can't be read, and 3 if output was lost. A closed pipe, as with `| head`, ends the run
+quietly with 141.
 
 ## Definitions
     pound = 0.45359237 kg     # a unit on the left, and a decimal or a fraction of others on the right
@@ -75,7 +76,8 @@ src/rules.stet states the first three.
 
 **Proved of the reports:** `compare` and `orders` make a row that names each entry that the Python
 listed, or each order that was read, in order. The whole report is then printed, or the exit code is
-3. The proof doesn't cover a row's numbers or verdict, or how the rows are laid out as lines.
+3, or 141 for a closed pipe. The proof doesn't cover a row's numbers or verdict, or how the rows are
+laid out as lines.
 
 The proofs say nothing of a run that panics or runs out of memory, and they trust Stet's libraries.
 
@@ -86,11 +88,14 @@ multiplies out to its own unit and a number other than 1, and that reducing a fr
 remainder.
 
 **Only tested:**
-- That definitions that agree are accepted, and that a contradiction is refused with a real loop.
+- That definitions that agree are accepted, within the limits in NOTES.md, that a contradiction is
+  refused with a real loop, and that a product has no unit or piece size that its lines don't give.
   The tests use made-up shops whose true sizes are known, and work out each loop again.
 - Abbreviations, and the list of which old unit has which kind. A script tries every unit and every
   abbreviation in the old module, and checks that `compare` lists every entry of its tables.
-- The old table's loops, against a search of every chain in small tables, for each product.
+- The old table's loops, against a search of every chain in small tables, for each product, and
+  which entries the old module never looks up.
+- That no order is lost in reading a CSV, even with stray quote marks.
 - Reading the files and the command line, which product a line is under, matching a name however
   it's typed, passing the right product and units to a conversion, and where "too large" begins.
 - Rounding, verdicts, costs, the layout of the reports, and all of the Python.
