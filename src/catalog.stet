@@ -1,5 +1,6 @@
 // All the units of a file whose definitions agree.
 import ./definitions { Definition, Definitions }
+import ./exact { Powers }
 import ./fraction { Fraction }
 import ./kinds { kind_of }
 import ./measure

@@ -154,7 +154,7 @@ pub proof fn Bridges.equal_is_same_amount(self, a: Exact, b: Exact) {
 }
 
 // Trading pieces changes the bulk or the time, so powers that are alike traded as many of them.
-proof fn Bridges.counts_agree(self, a: Powers, b: Powers) {
+pub proof fn Bridges.counts_agree(self, a: Powers, b: Powers) {
   claim if @without_pieces(a) == @without_pieces(b) and a.is_alike_in_bulk(b) { a == b }
 
   if @piece is some(piece) and @without_pieces(a) == @without_pieces(b) and a.is_alike_in_bulk(b) {

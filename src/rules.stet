@@ -89,6 +89,12 @@ pub fn keeps_dimensions(
   _ = catalog.convert_units(quantity, source, target, product) catch _ { return proof_only(true) }
   name = units.plain_name(product)
   spec own = catalog.scope_named(name)
+
+  // This covers the units that count pieces differently.
+  proof own.bridges.counts_agree(
+    own.value_of(source)?.powers else Powers {},
+    own.value_of(target)?.powers else Powers {},
+  )
   proof_only(
     own.value_of(source) is some(from)
       and own.value_of(target) is some(to)
