@@ -1,33 +1,21 @@
 # Notes
 
 ## Open questions
-- **Does a pack that's given by both weight and volume count as a density?** `drum = 200 l` beside
-  `drum = 183.2 kg` implies one. We take the safer reading: that's refused until the product has a
-  `density` line, and then all three have to agree.
-- **Which of the old table's loops should be shown?** A table can have exponentially many. We show
-  the shortest loop that each entry closes with the entries before it, if it doesn't return to its
-  start. If none is shown, then no chain of any length fails.
-- **Should the tolerance of `loops` cover every chain?** It only judges the loops that are shown, in
-  the direction shown. So "0 wrong" allows a longer or a reversed chain that's further off: the loop
-  that loses 50% gains 100% the other way. Only `--tolerance 0` speaks for every chain.
-- **Should a line define a unit on its right?** It only defines the one on its left. So
-  `kg = 2.2 lb` beside `kg = 2.3 lb` is refused because nothing defines the pound, and a loop is
-  only shown once something does. The alternative is to solve the lines for any unit in them.
-- **Should a product link more kinds of unit?** It has one density and one piece size. So a tile
-  can't have both an area and a weight, though the two don't contradict each other.
-- **Should an unknown name be refused?** A misspelled left side defines a new unit, which
-  contradicts nothing, and a misspelled `product` or `price` heading is ignored as an extra column.
-  The alternative is to make people declare new units, and to allow no extra columns.
+- **Is a circle of lines idle?** `pallet = 40 sacks` beside `sack = 1/40 pallet` reaches no base unit
+  on a day when nothing else gives the sack. Neither needs a unit that's undefined, so we don't call
+  them idle, and the file is refused as any circle is. Leaving them out could hide a contradiction.
 
 ## Rules that must always hold
-1. Converting to another unit and back gives exactly the original quantity, before display rounding.
-2. Weight never converts to volume, or volume to weight, without a density for that product.
-3. Definitions that contradict each other are refused, with a loop of them that proves it.
-   Definitions that agree are never called contradictory.
+1. On every day, and with no date, converting to another unit and back gives exactly the original
+   quantity, before display rounding.
+2. Weight never converts to volume, or volume to weight, without that day's density for that product.
+3. Definitions that contradict each other on any day are refused, with a loop of that day's lines
+   that proves it. Definitions that agree, or never share a day, are never called contradictory.
 4. An abbreviation means what it meant in the old module.
 5. Every old pair and every past order is in its report, even one that can't be converted.
 6. Every loop that's shown is a real chain of old conversions that fails to return to its start, and
    if the old table has such a chain, at least one is shown.
+7. No answer uses a line outside its dates. With no date, none uses a dated line.
 
 ## Other rules
 - A product adds to the general definitions and can't override them. So a pack whose size varies,
@@ -45,6 +33,11 @@
 - `a/b*c` is read from left to right. An abbreviation with a slash, such as c/s, only works alone.
 - A file with any fault converts nothing, and only the first fault that's found is reported. A unit
   that's undefined, or defined only in a circle, is found before other contradictions.
+- A day is any from 0000-01-01 to 9999-12-31, so `until 9999-12-31` is the same as no end. A heading's
+  `from` and `until` are in lower case. A dated heading with no lines still makes its product dated.
+- A fault that arises only on some days names the first day of the earliest stretch that has it, or
+  the last if that stretch has no start. One that arises only with no date says so.
+- Of several lines that are always idle, the one that the others wait for is blamed.
 - A unit is refused as too large if it has a power beyond 1,000, or needs a number of more than
   about 20,000 digits. Under a product, that also goes for what its density and piece size turn the
   unit into. Quantities have no limit, and may be zero or negative.
@@ -56,7 +49,8 @@
   module fails is listed as not compared.
 - A malformed row stops `orders`. So does a quoted cell in any column that runs into the next row,
   as a bare `"` for an inch or a ditto would. A row may have several lines, if only one of them has
-  the commas of a whole row.
+  the commas of a whole row, and no unit cell has both a comma and a line break.
+- An order's date is read without the spaces around it. One with a time of day counts as no date.
 - A loop follows the old module: a product's pair comes before a general one, and a pair with no
   opposite is reversed by dividing. A general loop isn't repeated for each product.
 - An old entry that the old module never finds, such as one under "kg" or "Flour", is in no loop.

@@ -60,6 +60,22 @@ definitions agree. Add `drum = 190 kg` below the olive oil's drum, and the file 
       = 47500/229 litre  line 7: density = 0.916 kg/l
       = 475/458 drum     line 8: drum = 200 l
 
+## Limits
+- **A pack doesn't give a density.** `drum = 200 l` beside `drum = 183.2 kg` is refused until the
+  product has a `density` line, and then all three have to agree.
+- **A line only defines the unit on its left.** So `kg = 2.2 lb` beside `kg = 2.3 lb` is refused
+  because nothing defines the pound, and a loop is only shown once something does.
+- **A product has one density and one piece size** at a time. So a tile can't have both an area and
+  a weight, though the two don't contradict each other.
+- **A misspelled name isn't refused.** On a line's left it defines a new unit, which contradicts
+  nothing. As the heading of an optional column, it's ignored like any extra column.
+- **`loops` doesn't show every loop,** since a table can have exponentially many. It shows the
+  shortest that each entry closes with the entries before it, if that doesn't return to its start.
+  If none is shown, then no chain of any length fails.
+- **The tolerance of `loops` only judges the loops that are shown,** in the direction shown. So
+  "0 wrong" allows a longer or a reversed chain that's further off: the loop that loses 50% gains
+  100% the other way. Only `--tolerance 0` speaks for every chain.
+
 ## What's proved, and what isn't
 **Proved,** for any file of definitions that's accepted, any product and any quantity. The proofs
 start once the file's lines and the two units have been read, and end before display rounding.
