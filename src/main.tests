@@ -180,3 +180,20 @@ test "compare only fails the run for a pair that's wrong" {
   OldTable.entries.answer_next([Entry { product: "", source: "pound", target: "kilogram", factor }])
   expect compare(catalog, Audit { tolerance: none }).has_problems == is_wrong
 }
+
+test "a unit cell that swallows the next order stops the run" with scenarios {
+  with_tool(() => {
+    write_file(
+      "orders.csv",
+      """
+        order,product,quantity,from,to,price
+        A,rope,5,",ft
+        B,rope,6,",ft,1
+        C,rope,7,in,ft,1
+        """,
+    )
+    result = run_command("orders orders.csv")
+    expect result.exit_code == 2 and result.stdout == ""
+    expect result.stderr.contains("runs into the next row")
+  })
+}

@@ -6,13 +6,19 @@ import ./drift { Drift, Verdict }
 import ./fraction { Fraction }
 import ./old_table { Answer, OldTable, Request }
 
+// Two bare " marks for inches make one cell of all that's between them. `require_separate_rows`
+// misses that if one of the rows is short of a cell.
+type UnitCell = Text
+  where not (it.has(',') and it.has('\n')),
+    "runs into the next row. For inches, write inch and not a quote mark"
+
 // The price is for one of the unit that the order was converted to.
 pub data Order {
   id: Text,
   product: Text = "",
   quantity: Fraction,
-  source: Text,
-  target: Text,
+  source: UnitCell,
+  target: UnitCell,
   price: Fraction? = none,
 }
 

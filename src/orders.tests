@@ -63,6 +63,18 @@ test "a bare inch mark can't swallow the orders that follow it" {
   expect read("order,quantity,from,to\nA,5,\"\"\"\",cm").map(order => "{order.source}") == [`"`]
 }
 
+test "nor can it if its row is short of a cell" {
+  (column, rows) =
+    each(("from", "A,rope,5,\",ft\nB,rope,6,\",ft,1"), ("to", "A,rope,5,ft,\"\r\nB,rope,6,ft,\",1"))
+
+  _ = read("order,product,quantity,from,to,price\n{rows}") catch csv.RecordError(e) {
+    expect e.column == column and e.line == 2
+    return
+  }
+
+  panic("it was read")
+}
+
 test "nor can a ditto mark, or an inch mark in a column that isn't read" {
   expect read(
     "order,product,quantity,from,to\nA,flour,1,sack,kg\nB,\",2,sack,kg\nC,\",3,kg,g"
