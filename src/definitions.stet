@@ -20,6 +20,12 @@ pub fn Definition.place(self) -> Text {
 // The right side over the left. Multiplying by this changes an amount's unit and nothing else.
 pub fn Definition.ratio(self) -> Amount { @right.times(@left, -1) }
 
+// The units that it rests on. A density defines no unit, so it needs those on both of its sides.
+pub fn Definition.needs(self) -> List<Text> {
+  names = @right.unit.powers.keys()
+  if @subject is :density { names + @left.unit.powers.keys() } else { names }
+}
+
 pub data Definitions {
   general: List<Definition> = [],
   products: Map<Text, List<Definition>> = Map(),

@@ -144,7 +144,7 @@ pub fn Scope.convert(self, quantity: Fraction, source: Unit, target: Unit) -> Fr
 
 fn Scope.find(self, name: Str) -> read Derived? { @derived.get(name) else @inherited.get(name) }
 
-fn Scope.knows(self, name: Str) -> Bool {
+pub fn Scope.knows(self, name: Str) -> Bool {
   Base.from_name(name) is not none or @find(name) is not none
 }
 
