@@ -1,7 +1,9 @@
 // All the units of a file whose definitions agree.
-import ./definitions { Definition, Definitions }
+import ./days { Day }
+import ./definitions { Definition, Definitions, has_density_line }
 import ./exact { Powers }
 import ./fraction { Fraction }
+import ./history { History }
 import ./kinds { kind_of }
 import ./measure
 import ./scope { Scope }
@@ -9,53 +11,65 @@ import ./units { Unit }
 
 part rules
 
-pub type Catalog { general: Scope, products: Map<Text, Scope> }
+pub type Catalog { general: Scope, products: Map<Text, History>, dated: Set<Text> }
   // There's no density but a product's own.
   claim @general.bridges.density is none
 
 pub fn Catalog.of(definitions: Definitions) -> Catalog {
-  // Every definition holds: a general one for every product, and a product's for that product.
+  // A general definition holds for every product, on every day.
   claim if succeeds {
-    every name: Text {
-      (every definition in definitions.general { result.scope_named(name).holds(definition) })
-        and every definition in definitions.own(name) { result.scope_named(name).holds(definition) }
+    every name: Text, day: Day? {
+      every definition in definitions.general { result.scope_named(name, day).holds(definition) }
+    }
+  }
+
+  // A product's definition holds for that product while it's in force, unless it's idle.
+  claim if succeeds {
+    every name: Text, day: Day? {
+      result.scope_named(name, day).obeys(definitions.own(name), day)
     }
   }
 
   // Every old unit keeps its kind.
   claim if succeeds {
-    every name: Text { result.scope_named(name).keeps_kinds() }
+    every name: Text, day: Day? { result.scope_named(name, day).keeps_kinds() }
   }
 
-  // A product only has a density if its own section has a density line.
+  // A product only has a density while a density line of its own is in force.
   claim if succeeds {
-    every name: Text {
-      result.scope_named(name).bridges.density is none
-        or definitions.own(name).any(definition => definition.subject is :density)
+    every name: Text, day: Day? {
+      result.scope_named(name, day).bridges.density is none
+        or has_density_line(definitions.own(name), day)
     }
   }
 
   general = Scope.general(definitions.general)
-  var products = Map<Text, Scope>()
+  var products = Map<Text, History>()
   for name, own in definitions.products {
-    for_product = Scope.for_product(general, own)
-    prove every definition in definitions.general { for_product.holds(definition) } by {
-      scope.still_holds(general, for_product, definition)
+    history = History.of(general, own)
+    prove every day: Day? {
+      every definition in definitions.general { history.on(day).holds(definition) }
+    } by {
+      scope.still_holds(general, history.on(day), definition)
     }
 
-    products[name] = for_product
+    products[name] = history
   }
 
-  Catalog { general, products }
+  Catalog { general, products, dated: definitions.dated }
 }
 
-pub spec fn Catalog.scope_named(self, name: Str) -> Scope { @products.get(name) else @general }
+pub spec fn Catalog.scope_named(self, name: Str, day: Day?) -> Scope {
+  history = @products.get(name) else return @general
+  history.on(day)
+}
 
 // A product that has no definitions of its own gets the general ones.
-fn Catalog.scope_for(self, product: Str) -> read Scope {
-  claim identical(result, @scope_named(units.plain_name(product)))
+fn Catalog.scope_for(self, product: Str, day: Day?) -> read Scope {
+  claim identical(result, @scope_named(units.plain_name(product), day))
 
-  @products.get(units.plain_name(product)) else @general
+  history = @products.get(units.plain_name(product)) else return @general
+  history.on(day)
 }
 
 pub type Obstacle =
@@ -75,15 +89,28 @@ pub fn Obstacle.text(self) -> Text {
   }
 }
 
+// Why a conversion was refused. Another day may do better, if the product has dated sections.
+pub fn Catalog.reason(self, obstacle: Obstacle, product: Str, day: Day?) -> Text {
+  note = if @dated.has(units.plain_name(product)) { days.note(day) } else { "" }
+  "{obstacle.text()}{note}"
+}
+
 // The units are as people write them. An empty product stands for no product.
-pub fn Catalog.convert(self, quantity: Fraction, source: Str, target: Str, product: Str) -> Fraction
-    fails Obstacle {
+pub fn Catalog.convert(
+  self,
+  quantity: Fraction,
+  source: Str,
+  target: Str,
+  product: Str,
+  day: Day? = none,
+) -> Fraction fails Obstacle {
   // Reading a unit asks Python, which no proof can see into. Whatever it says, the answer or the
   // refusal is that of `convert_units`, for the units that were read.
-  claim before Catalog.convert_units(catalog, amount, from, to, named) {
+  claim before Catalog.convert_units(catalog, amount, from, to, named, on) {
     identical(catalog, self)
       and amount == quantity
       and named == product
+      and on == day
       and (any Unit.read(text) returned unit { text == source and identical(unit, from) })
       and (any Unit.read(text) returned unit { text == target and identical(unit, to) })
   }
@@ -94,7 +121,7 @@ pub fn Catalog.convert(self, quantity: Fraction, source: Str, target: Str, produ
 
   claim if fails { Unit.read failed _ or Catalog.convert_units failed _ }
 
-  @convert_units(quantity, Unit.read(source), Unit.read(target), product) catch e {
+  @convert_units(quantity, Unit.read(source), Unit.read(target), product, day) catch e {
     fail match e {
       units.NotAUnit(bad) => Obstacle.not_a_unit(bad.text)
       scope.UnknownUnit(unknown) => Obstacle.unknown_unit(unknown.name)
@@ -111,9 +138,10 @@ fn Catalog.convert_units(
   source: Unit,
   target: Unit,
   product: Str,
+  day: Day?,
 ) -> Fraction {
-  // The result is exactly the same amount, by the named product's units, density and piece size.
-  spec own = @scope_named(units.plain_name(product))
+  // The result is exactly the same amount, by the product's units, density and piece size that day.
+  spec own = @scope_named(units.plain_name(product), day)
   claim if succeeds { own.is_same_amount(quantity, source, result, target) }
 
   // Units of one kind always convert, unless they're too large, and no others do.
@@ -127,5 +155,5 @@ fn Catalog.convert_units(
     succeeds or fails measure.TooLarge(_)
   }
 
-  @scope_for(product).convert(quantity, source, target)
+  @scope_for(product, day).convert(quantity, source, target)
 }

@@ -1,4 +1,5 @@
 // Reads a file of definitions, such as units.txt. Whether they agree is for catalog.stet to say.
+import ./days { Day, Span }
 import ./fraction { Fraction }
 import ./units { Amount, Unit }
 
@@ -11,6 +12,21 @@ pub data Definition {
   subject: Subject,
   left: Amount,
   right: Amount,
+  days: Span? = none,  // These are from its heading.
+}
+
+// With no date, no dated line is in force, even one that covers every day.
+pub fn Definition.is_in_force(self, day: Day?) -> Bool {
+  span = @days else return true
+  day is some(known) and span.has(known)
+}
+
+pub fn in_force(lines: [Definition], day: Day?) -> List<Definition> {
+  lines.filter(line => line.is_in_force(day))
+}
+
+pub spec fn has_density_line(lines: [Definition], day: Day?) -> Bool {
+  lines.any(line => line.subject is :density and line.is_in_force(day))
 }
 
 pub fn Definition.place(self) -> Text {
@@ -29,14 +45,16 @@ pub fn Definition.needs(self) -> List<Text> {
 pub data Definitions {
   general: List<Definition> = [],
   products: Map<Text, List<Definition>> = Map(),
+  dated: Set<Text> = Set(),  // The products that have a dated heading, even with no lines under it.
 }
 
-// The lines that are under the product's heading.
+// The lines that are under the product's headings, whatever their dates.
 pub spec fn Definitions.own(self, product: Str) -> [Definition] { @products.get(product) else [] }
 
 pub table Mistake | message: Str {
   no_equals       | "expected a definition, as in: foot = 12 inch"
   bad_heading     | "expected a product, as in: [olive oil]"
+  bad_days        | "expected real days in order, as in: [flour] from 2024-03-01 until 2024-12-31"
   bad_number      | "expected a number above 0, as in 12, 0.25 or 1/3, and then a space"
   bad_unit        | "expected a unit, as in lb, kg/l or m^3"
   compound_name   | "the left side has to be a single unit"
@@ -46,7 +64,7 @@ pub table Mistake | message: Str {
 pub data BadLine { line: Int, mistake: Mistake }
 
 pub fn Definitions.read(text: Str) -> Definitions {
-  var definitions = Definitions {}, product: Text? = none
+  var definitions = Definitions {}, heading: Heading? = none
 
   // A bare CR ends a line too, or a comment would hide the lines after it.
   unified = text.replace("\r\n", "\n").replace("\r", "\n")
@@ -55,15 +73,17 @@ pub fn Definitions.read(text: Str) -> Definitions {
     content = without_comment(whole_line)
     if content.is_empty() { continue }
     if content.starts_with("[") {
-      name = read_heading(whole_line) else fail BadLine { line, mistake: :bad_heading }
-      _ = definitions.products.get_or_insert(name, [])
-      product = name
+      next = read_heading(whole_line) catch mistake { fail BadLine { line, mistake } }
+      _ = definitions.products.get_or_insert(next.product, [])
+      if next.days is not none { definitions.dated.add(next.product) }
+      heading = next
       continue
     }
 
     definition = read_definition(line, content) catch mistake { fail BadLine { line, mistake } }
-    if product is some(name) {
-      definitions.products.get_or_insert(name, []).push(definition)
+    if heading is some(above) {
+      placed = Definition { ..definition, days: above.days }
+      definitions.products.get_or_insert(above.product, []).push(placed)
     } else if definition.subject is :density {
       fail BadLine { line, mistake: :general_density }
     } else {
@@ -76,11 +96,19 @@ pub fn Definitions.read(text: Str) -> Definitions {
 
 fn without_comment(line: Str) -> Str { line.cut('#').0.trim() }
 
+data Heading { product: Text, days: Span? }
+
 // A product's name may have a # in it, as in [screw #8].
-fn read_heading(line: Str) -> Text? {
-  (inside, after) = line.trim().trim_prefix("[").cut(']')
-  name = units.plain_name(inside)
-  if name.is_empty() or not without_comment(try after).is_empty() { none } else { name }
+fn read_heading(line: Str) -> Heading {
+  (inside, some(after)) = line.trim().trim_prefix("[").cut(']') else fail Mistake.bad_heading
+  product = units.plain_name(inside)
+  if product.is_empty() { fail Mistake.bad_heading }
+  rest = without_comment(after)
+  match rest.words().first() {
+    none => Heading { product, days: none }
+    some("from" | "until") => Heading { product, days: Span.read(rest) else fail Mistake.bad_days }
+    some(_) => fail Mistake.bad_heading
+  }
 }
 
 fn read_definition(line: Int, text: Str) -> Definition {

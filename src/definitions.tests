@@ -34,6 +34,28 @@ test "each kind of mistake is reported with its line" {
   expect mistake_in("density = 1 kg/l") == :general_density
 }
 
+test "a heading's days go with each line under it" {
+  definitions = Definitions.read("""
+    [flour] from 2024-03-01 until 2024-12-31  # the new mill
+    sack = 25 kg
+    [Flour]  # from 2020-01-01
+    pallet = 40 sacks
+    [oil]
+    [screw #8] until 2024-02-29
+    """)
+
+  expect (definitions.products.get("flour") else []).map(line => line.days)
+    == [Span.read("from 2024-03-01 until 2024-12-31"), none]
+  expect definitions.dated.keys() == ["flour", "screw #8"]
+}
+
+test "nothing but its days and a comment may follow a heading" {
+  rest =
+    each("from 2023-02-29", "until", "from 2024-03-02 until 2024-03-01", "until 2024-03-01 ish")
+  expect mistake_in("[flour] {rest}") == :bad_days
+  expect mistake_in(each("[flour] 2024-03-01", "[] from 2024-03-01")) == :bad_heading
+}
+
 test "a comment ends at a bare carriage return" {
   definitions = Definitions.read("# Weights\rlb = 0.45 kg\rlb = 0.5 kg\r")
   expect equations(definitions.general)

@@ -4,6 +4,7 @@
 import cli
 import io
 import ./catalog { Catalog }
+import ./days { Day }
 import ./definitions { Definitions }
 import ./fraction { Fraction }
 import ./loops
@@ -27,7 +28,8 @@ type Command =
 
 data Convert {
   product: Text = "",  // use this product's packs and density
-  places: u8 = 6,      // decimal places to display
+  on: Day?,  // use the product's sections that cover this day, as well as its undated lines
+  places: u8 = 6,  // decimal places to display
 }
 
 data Audit {
@@ -39,7 +41,7 @@ type Tolerance = Fraction where it.is_zero() or it.is_positive(), "can't be nega
 fn Audit.percent(self) -> Fraction { @tolerance else Fraction.whole(1).over(Fraction.whole(10)) }
 
 Options is cli.Cli { units as "--units FILE", command as "COMMAND" }
-Convert is cli.Cli { product as "--product NAME" }
+Convert is cli.Cli { product as "--product NAME", on as "--on DAY" }
 Audit is cli.Cli { tolerance as "--tolerance PERCENT" }
 
 data Output { text: Text, has_problems: Bool = false }
@@ -62,9 +64,10 @@ fn load_catalog(file: cli.File?) -> Catalog {
 }
 
 fn convert(catalog: Catalog, quantity: Fraction, from: Str, to: Str, options: Convert) -> Text {
-  converted = catalog.convert(quantity, from, to, options.product) catch obstacle {
+  converted = catalog.convert(quantity, from, to, options.product, options.on) catch obstacle {
     subject = if options.product.is_empty() { "" } else { " for {options.product}" }
-    fail Failure.refused("can't convert {from} to {to}{subject}: {obstacle.text()}")
+    reason = catalog.reason(obstacle, options.product, options.on)
+    fail Failure.refused("can't convert {from} to {to}{subject}: {reason}")
   }
 
   shown = converted.rounded(options.places)

@@ -197,3 +197,51 @@ test "a unit cell that swallows the next order stops the run" with scenarios {
     expect result.stderr.contains("runs into the next row")
   })
 }
+
+const two_sacks = """
+  pound = 0.45359237 kg
+  [flour]
+  pallet = 40 sacks
+  [flour] from 2024-03-01
+  sack = 25 kg
+  [flour] until 2024-02-29  # the old mill
+  sack = 50 lb
+  """
+
+test "a quantity is converted by the pack of its day, and no day is guessed" with scenarios {
+  with_tool(() => {
+    write_file("units.txt", two_sacks)
+    pallets = "convert 3 pallets lb --product flour"
+    expect run_command("{pallets} --on 2024-02-29") == prints("3 pallet = 6000 pound")
+    expect run_command("convert 3 pallets kg --product flour --on 2024-03-01")
+      == prints("3 pallet = 3000 kilogram")
+    expect run_command(pallets) == stops(
+      1,
+      `can't convert pallets to lb for flour: nothing defines "pallet" (no YYYY-MM-DD date)`,
+    )
+  })
+}
+
+test "only a dated product's refusal ends with its day" with scenarios {
+  with_tool(() => {
+    write_file("units.txt", "[salt]\nsack = 20 kg\n[flour] from 2024-03-01")
+    expect run_command("convert 1 kg l --product Flour --on 2024-02-15")
+      == stops(1, "can't convert kg to l for Flour: needs the product's density (on 2024-02-15)")
+    expect run_command("convert 1 kg l --product salt --on 2024-02-15")
+      == stops(1, "can't convert kg to l for salt: needs the product's density")
+  })
+}
+
+test "a day that isn't real exits with 2" with scenarios {
+  with_tool(() => {
+    for day in ["2023-02-29", "2024-3-1", "''"] {
+      expect run_command("convert 1 kg g --on {day}").exit_code == 2
+    }
+
+    write_file("units.txt", "[flour] from 2023-02-29\nsack = 25 kg\n")
+    expect run_command("check") == stops(
+      2,
+      "units.txt: line 1: expected real days in order, as in: [flour] from 2024-03-01 until 2024-12-31",
+    )
+  })
+}

@@ -9,68 +9,72 @@ pub fn converts_back(
   source: Unit,
   target: Unit,
   product: Str,
+  day: Day?,
 ) -> ProofOnly<Bool> {
   claim succeeds and result
 
-  there = catalog.convert_units(quantity, source, target, product) catch _ {
+  there = catalog.convert_units(quantity, source, target, product, day) catch _ {
     return proof_only(true)
   }
 
-  back = catalog.convert_units(there, target, source, product)
-  proof catalog.scope_for(product).has_one_answer(there, target, back, quantity, source)
+  back = catalog.convert_units(there, target, source, product, day)
+  proof catalog.scope_for(product, day).has_one_answer(there, target, back, quantity, source)
   proof_only(back.equals(quantity))
 }
 
-// A definition's left side never converts to anything but its right side.
+// While a definition is in force, its left side never converts to anything but its right side. It's
+// only refused for its size, or because it's a dated product's and has a unit that's unknown then.
 pub fn converts_as_defined(
   definitions: Definitions,
   definition: Definition,
   product: Str,
+  day: Day?,
 ) -> ProofOnly<Bool> {
   claim succeeds and result
 
   catalog = Catalog.of(definitions) catch _ { return proof_only(true) }
   name = units.plain_name(product)
   Definition { left, right, .. } = definition
-  spec applies =
-    (definitions.general + definitions.own(name)).any(each => identical(each, definition))
-  converted = catalog.convert_units(left.number, left.unit, right.unit, product) catch e {
-    return proof_only(not applies or e is measure.TooLarge(_))
+  spec is_general = definitions.general.any(each => identical(each, definition))
+  spec is_own = definitions.own(name).any(each => identical(each, definition))
+  spec applies = is_general or (is_own and definition.is_in_force(day))
+  spec is_idle = not is_general
+    and definitions.own(name).any(each => each.days is not none)
+    and catalog.scope_named(name, day).lacks_unit_of(definition)
+  converted = catalog.convert_units(left.number, left.unit, right.unit, product, day) catch e {
+    return proof_only(not applies or is_idle or e is measure.TooLarge(_))
   }
 
   prove if applies { converted.equals(right.number) } by {
-    catalog.scope_named(name)
+    catalog.scope_named(name, day)
       .has_one_answer(left.number, left.unit, converted, right.number, right.unit)
   }
 
   proof_only(not applies or converted.equals(right.number))
 }
 
-spec fn has_density_line(definitions: Definitions, product: Str) -> Bool {
-  definitions.own(product).any(definition => definition.subject is :density)
-}
-
 // Whatever the file says, the old module's weights and volumes never convert to each other for a
-// product with no density line of its own.
+// product with no density line of its own in force.
 pub fn keeps_weight_from_volume(
   definitions: Definitions,
   quantity: Fraction,
   source: Str,
   target: Str,
   product: Str,
+  day: Day?,
 ) -> ProofOnly<Bool> {
   claim succeeds and result
 
   catalog = Catalog.of(definitions) catch _ { return proof_only(true) }
   (from, to) = (Unit.named(source), Unit.named(target))
-  _ = catalog.convert_units(quantity, from, to, product) catch _ { return proof_only(true) }
+  _ = catalog.convert_units(quantity, from, to, product, day) catch _ { return proof_only(true) }
   name = units.plain_name(product)
-  spec own = catalog.scope_named(name)
+  spec own = catalog.scope_named(name, day)
   proof own.kind_of_named(from, source)
   proof own.kind_of_named(to, target)
   crosses = (kind_of(source), kind_of(target)) is (some(:weight), some(:volume))
     | (some(:volume), some(:weight))
-  proof_only(not crosses or has_density_line(definitions, name))
+  proof_only(not crosses or has_density_line(definitions.own(name), day))
 }
 
 // Nor do any other units, even inside compound ones, as from kg/h to l/h. With no density line, two
@@ -82,13 +86,17 @@ pub fn keeps_dimensions(
   source: Unit,
   target: Unit,
   product: Str,
+  day: Day?,
 ) -> ProofOnly<Bool> {
   claim succeeds and result
 
   catalog = Catalog.of(definitions) catch _ { return proof_only(true) }
-  _ = catalog.convert_units(quantity, source, target, product) catch _ { return proof_only(true) }
+  _ = catalog.convert_units(quantity, source, target, product, day) catch _ {
+    return proof_only(true)
+  }
+
   name = units.plain_name(product)
-  spec own = catalog.scope_named(name)
+  spec own = catalog.scope_named(name, day)
 
   // This covers the units that count pieces differently.
   proof own.bridges.counts_agree(
@@ -98,7 +106,7 @@ pub fn keeps_dimensions(
   proof_only(
     own.value_of(source) is some(from)
       and own.value_of(target) is some(to)
-      and (has_density_line(definitions, name)
+      and (has_density_line(definitions.own(name), day)
         or (from.powers.count != to.powers.count and not from.powers.is_alike_in_bulk(to.powers))
         or from.powers == to.powers)
   )

@@ -3,6 +3,7 @@
 // The first usable definition of a unit gives its size. Then every definition is checked against
 // those sizes, so a unit may be defined any number of times, in any order.
 import ./chain { Chain, Contradiction, Link }
+import ./days { Day }
 import ./definitions { Definition }
 import ./exact { Exact, Powers }
 import ./fraction { Fraction }
