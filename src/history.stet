@@ -2,6 +2,7 @@
 import ./days { Day, Span }
 import ./definitions { Definition, in_force }
 import ./idle
+import ./refusal { Refusal }
 import ./scope { Scope }
 
 // Days on which the same lines are in force.
@@ -18,12 +19,13 @@ pub fn History.of(general: Scope, lines: [Definition]) -> History {
     return History { undated: Scope.for_product(general, lines) }
   }
 
+  spans = steady_spans(lines)
   var periods = List<Period>()
-  for span in steady_spans(lines) {
-    periods.push(Period { days: span, scope: scope_of(general, in_force(lines, span.sample())) })
+  for span in spans {
+    periods.push(Period { days: span, scope: scope_on(general, lines, span.sample()) })
   }
 
-  History { undated: scope_of(general, in_force(lines, none)), periods }
+  History { undated: scope_on(general, lines, none), periods }
 }
 
 pub fn History.on(self, day: Day?) -> read Scope {
@@ -55,6 +57,24 @@ fn steady_from(lines: [Definition], first: Day) -> Span {
   }
 
   Span { first, last }
+}
+
+// A fault names its day, unless every day has the very same one, and so does no date.
+fn scope_on(general: Scope, lines: [Definition], day: Day?) -> Scope {
+  proved require general.is_general()
+
+  scope_of(general, in_force(lines, day)) catch refusal {
+    is_always = fault_on(general, lines, none) == refusal
+      and steady_spans(lines).all(span => fault_on(general, lines, span.sample()) == refusal)
+    fail Refusal { ..refusal, occasion: if is_always { :always } else { :on(day) } }
+  }
+}
+
+fn fault_on(general: Scope, lines: [Definition], day: Day?) -> Refusal? {
+  proved require general.is_general()
+
+  _ = scope_of(general, in_force(lines, day)) catch refusal { return refusal }
+  none
 }
 
 // Leaves out the idle lines, and checks the rest.

@@ -232,6 +232,28 @@ test "only a dated product's refusal ends with its day" with scenarios {
   })
 }
 
+test "a contradiction on one day refuses the whole file" with scenarios {
+  with_tool(() => {
+    write_file(
+      "units.txt",
+      """
+        pound = 0.45359237 kg
+        [flour] until 2024-03-01
+        sack = 50 lb
+        [flour] from 2024-03-01
+        sack = 25 kg
+        """,
+    )
+    expect run_command(each("check", "convert 1 kg lb --on 2020-01-01")) == stops(1, """
+      units.txt: line 5: these definitions contradict each other (on 2024-03-01)
+          1 sack
+        = 25 kilogram                line 5: sack = 25 kg
+        = 2500000000/45359237 pound  line 1: pound = 0.45359237 kg
+        = 50000000/45359237 sack     line 3: sack = 50 lb
+      """)
+  })
+}
+
 test "a day that isn't real exits with 2" with scenarios {
   with_tool(() => {
     for day in ["2023-02-29", "2024-3-1", "''"] {

@@ -1,0 +1,49 @@
+import ./definitions { Definitions }
+
+// The text starts at line 2, under the product's heading.
+fn refusal_text(text: Str) -> Text {
+  lines = Definitions.read("[p]\n{text}").products.get("p") else []
+  _ = History.of(Scope.general([]), lines) catch refusal { return refusal.text() }
+  "accepted"
+}
+
+fn headline(text: Str) -> Text { refusal_text(text).lines()[0] }
+
+test "lines that never share a day can't contradict each other" {
+  expect refusal_text("[p] until 2024-02-29\nsack = 20 kg\n[p] from 2024-03-01\nsack = 25 kg")
+    == "accepted"
+}
+
+test "one shared day is enough, and it's named" {
+  expect refusal_text("[p] until 2024-03-01\nsack = 20 kg\n[p] from 2024-03-01\nsack = 25 kg")
+    == """
+      line 5: these definitions contradict each other (on 2024-03-01)
+          1 sack
+        = 25 kilogram  line 5: sack = 25 kg
+        = 1.25 sack    line 3: sack = 20 kg
+      """
+}
+
+test "a dated line can't override an undated one, or a general one" {
+  expect headline("sack = 20 kg\n[p] until 2024-02-29\n{each("sack = 25 kg", "l = 2 m^3")}")
+    == "line 4: these definitions contradict each other (on 2024-02-29)"
+}
+
+test "a fault that has nothing to do with the dates names no day" {
+  expect headline("sack = 20 kg\nsack = 25 kg\n[p] from 2024-03-01\ncase = 2 kg")
+    == "line 3: these definitions contradict each other"
+}
+
+const drums = "drum = 200 l\ndrum = 180 kg\n[p] from 2024-01-01\ndensity = 0.9 kg/l\n"
+const no_density = "line 3: this turns weight into volume, which takes a product's density line"
+
+test "a density doesn't serve the days before it, or no date" {
+  expect headline(drums) == "{no_density} (on 2023-12-31)"
+  expect headline("{drums}[p] until 2023-12-31\ndensity = 0.9 kg/l")
+    == "{no_density} (no YYYY-MM-DD date)"
+}
+
+test "a circle is refused on the days when it reaches no base unit" {
+  expect headline("a = 2 b\nb = 1/2 a\n[p] until 2023-12-31\nb = 3 kg")
+    == "line 3: these definitions never reach a base unit (on 2024-01-01)"
+}
