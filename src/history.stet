@@ -20,6 +20,7 @@ pub fn History.of(general: Scope, lines: [Definition]) -> History {
   }
 
   spans = steady_spans(lines)
+  idle.require_each_used(general, lines, spans.map(span => span.sample()))
   var periods = List<Period>()
   for span in spans {
     periods.push(Period { days: span, scope: scope_on(general, lines, span.sample()) })

@@ -47,3 +47,30 @@ test "a circle is refused on the days when it reaches no base unit" {
   expect headline("a = 2 b\nb = 1/2 a\n[p] until 2023-12-31\nb = 3 kg")
     == "line 3: these definitions never reach a base unit (on 2024-01-01)"
 }
+
+test "a line may be idle on all days but one" {
+  expect refusal_text("[p] until 2024-01-01\npallet = 40 sacks\n[p] from 2024-01-01\nsack = 25 kg")
+    == "accepted"
+}
+
+test "a line is refused if its units are never in force together" {
+  expect refusal_text("x = a*b\n[p] until 2023-12-31\na = kg\n[p] from 2024-01-01\nb = m")
+    == `line 2: nothing defines "b" (on 2023-12-31)`
+  expect refusal_text("[p] until 2023-12-31\na = 2 b\n[p] from 2024-01-01\nb = 2 a")
+    == `line 3: nothing defines "b" (on 2023-12-31)`
+}
+
+test "the line that the others wait for is blamed" {
+  expect refusal_text("pallet = 40 sacks\n[p] from 2024-01-01\nsack = 25 kgg")
+    == `line 4: nothing defines "kgg" (on 2024-01-01)`
+  expect refusal_text("pallet = 40 sacks*bxo\n[p] from 2024-01-01\nsack = 25 kg")
+    == `line 2: nothing defines "bxo"`
+  expect refusal_text(
+    "load = 9 pallets\n[p] until 2023-12-31\npallet = 40 sacks\n[p] from 2024-01-01\nsack = 25 kg"
+  ) == `line 4: nothing defines "sack" (on 2023-12-31)`
+}
+
+test "a line that's always idle is found before the faults that leaving it out would cause" {
+  expect refusal_text("[p] from 2024-01-01\ndrum = 200 l\ndrum = 180 kg\ndensity = 0.9 kgg/l")
+    == `line 5: nothing defines "kgg" (on 2024-01-01)`
+}

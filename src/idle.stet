@@ -1,6 +1,8 @@
 // A product's line is idle while it needs a unit that's missing, as a pallet of sacks is between
 // one sack and the next.
-import ./definitions { Definition }
+import ./days { Day }
+import ./definitions { Definition, in_force }
+import ./refusal { Occasion, Refusal }
 import ./scope { Scope }
 
 // The units that these lines need, and that nothing defines or only idle lines do. The units of a
@@ -33,4 +35,49 @@ pub fn missing_units(general: Scope, lines: [Definition]) -> Set<Text> {
 
 pub fn is_idle(line: Definition, missing: Set<Text>) -> Bool {
   line.needs().any(name => missing.has(name))
+}
+
+// An idle line, and the units that it lacks on a day when it's in force.
+data Wait { line: Definition, day: Day, lacked: List<Text> }
+
+// Refuses a line that's always idle. `samples` has a day for each set of lines that's ever in
+// force. Having no date can't help a line, since every day has the undated lines too.
+pub fn require_each_used(general: Scope, lines: [Definition], samples: [Day]) {
+  var is_used = List.filled(lines.size, false), waits = Map<Int, Wait>()
+  for day in samples {
+    missing = missing_units(general, in_force(lines, day))
+    for at, line in lines {
+      if is_used[at] or not line.is_in_force(day) { continue }
+      if not is_idle(line, missing) {
+        is_used[at] = true
+      } else if not waits.has(at) {
+        waits[at] = Wait { line, day, lacked: line.needs().filter(name => missing.has(name)) }
+      }
+    }
+  }
+
+  waits.retain((at, _) => not is_used[at])
+  if not waits.is_empty() { fail first_cause(waits.values(), lines) }
+}
+
+// Blames the line that the others wait for, and not one that rests on it.
+fn first_cause(waits: [Wait], lines: [Definition]) -> Refusal {
+  defined = units_defined_by(lines)
+  for wait in waits {
+    name = wait.lacked.first_where(each => not defined.has(each)) else continue
+    return undefined(wait.line, name, if wait.line.days is none { :always } else { :on(wait.day) })
+  }
+
+  // Each unit is defined somewhere, but on the wrong days.
+  stuck = units_defined_by(waits.map(wait => wait.line))
+  cause = waits[waits.find_where(wait => not wait.lacked.any(name => stuck.has(name))) else 0]
+  undefined(cause.line, cause.lacked[0], :on(cause.day))
+}
+
+fn units_defined_by(lines: [Definition]) -> Set<Text> {
+  Set.of(lines.filter_map(line => if line.subject is :unit(name) { name } else { none }))
+}
+
+fn undefined(definition: Definition, name: Str, occasion: Occasion) -> Refusal {
+  Refusal { definition, reason: :undefined(name), occasion }
 }

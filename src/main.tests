@@ -254,6 +254,17 @@ test "a contradiction on one day refuses the whole file" with scenarios {
   })
 }
 
+test "a line that's always idle is refused as undefined" with scenarios {
+  with_tool(() => {
+    write_file(
+      "units.txt",
+      "[flour] until 2023-12-31\npallet = 40 sacks\n[flour] from 2024-01-01\nsack = 25 kg\n",
+    )
+    expect run_command("check")
+      == stops(1, `units.txt: line 2: nothing defines "sack" (on 2023-12-31)`)
+  })
+}
+
 test "a day that isn't real exits with 2" with scenarios {
   with_tool(() => {
     for day in ["2023-02-29", "2024-3-1", "''"] {
