@@ -117,7 +117,7 @@ fn reconvert(catalog: Catalog, file: cli.File, audit: Audit) -> Output {
   // The output is the report of every order that was read.
   claim if succeeds {
     any orders.read(_) returned past {
-      any orders.report(shown) returned text {
+      any orders.report(shown, _) returned text {
         result.text == text
           and shown.size == past.size
           and every at, order in past { shown[at].order == order }
@@ -126,9 +126,15 @@ fn reconvert(catalog: Catalog, file: cli.File, audit: Audit) -> Output {
   }
 
   text = read_file(file.path())
-  past = orders.read(text) catch e { fail Failure.bad_input("{file.text()}: {e}") }
+  (past, has_dates) = (orders.read(text), orders.has_date_column(text)) catch e {
+    fail Failure.bad_input("{file.text()}: {e}")
+  }
+
   results = orders.reconvert(past, catalog, audit.percent())
-  Output { text: orders.report(results), has_problems: results.any(each => each.is_problem()) }
+  Output {
+    text: orders.report(results, has_dates),
+    has_problems: results.any(each => each.is_problem()),
+  }
 }
 
 fn run(options: Options) -> Output {

@@ -278,3 +278,64 @@ test "a day that isn't real exits with 2" with scenarios {
     )
   })
 }
+
+test "each order is judged by the pack of its day" with scenarios {
+  with_tool(() => {
+    write_file(
+      "units.txt",
+      """
+        pound = 0.45359237 kg
+        [flour]
+        pallet = 40 sacks
+        [flour] until 2024-01-31
+        sack = 50 lb
+        [flour] from 2024-03-01
+        sack = 25 kg
+        [olive oil]
+        drum = 200 l
+        [olive oil] from 2023-01-01
+        density = 0.916 kg/l
+        """,
+    )
+    write_file(
+      "orders.csv",
+      """
+        order,date,product,quantity,from,to,price
+        A,2024-01-31,flour,120,sacks,lb,0.42
+        B,2024-03-01,flour,120,sacks,lb,0.42
+        C,2024-02-15,flour,2,pallets,kg,0.90
+        D,03/04/2024,flour,120,sacks,lb,0.42
+        E,2022-12-31,olive oil,6,drums,kg,7.80
+        F,2023-01-01,olive oil,6,drums,kg,7.80
+        G,,olive oil,6,drums,l,7.10
+        H,2024-02-15,glycerine,200,l,kg,2.35
+        """,
+    )
+    result = run_command("orders orders.csv")
+    expect result.exit_code == 1
+    expect result.stdout == """
+      order  date        product    ordered    to   old         new  overcharge  verdict
+      A      2024-01-31  flour      120 sacks  lb  6000        6000        0.00  exact
+      B      2024-03-01  flour      120 sacks  lb  6000  6613.86787     -257.82  wrong
+      C      2024-02-15  flour      2 pallets  kg                                refused: nothing defines "pallet" (on 2024-02-15)
+      D      03/04/2024  flour      120 sacks  lb  6000                          refused: nothing defines "sack" (no YYYY-MM-DD date)
+      E      2022-12-31  olive oil  6 drums    kg  1140                          refused: needs the product's density (on 2022-12-31)
+      F      2023-01-01  olive oil  6 drums    kg  1140      1099.2      318.24  wrong
+      G                  olive oil  6 drums    l   1200        1200        0.00  exact
+      H      2024-02-15  glycerine  200 l      kg   200                          refused: needs the product's density
+
+      8 orders: 2 wrong, 0 rounding, 2 exact, 4 refused, 0 not compared
+      4 orders priced and compared: 318.24 overcharged, 257.82 undercharged, net 60.42
+
+      """
+  })
+}
+
+test "a date column is shown even if it has no dates, however it's headed" with scenarios {
+  with_tool(() => {
+    rows = each("", "dz,ea,3,,A\n")
+    write_file("orders.csv", "from,to,quantity, Date ,order\n{rows}")
+    result = run_command("orders orders.csv")
+    expect result.exit_code == 0 and result.stdout.starts_with("order  date  product  ordered")
+  })
+}

@@ -1,7 +1,8 @@
 // Converts past orders again, by the old module and by the definitions, to show the effect.
 import csv
 import unicode
-import ./catalog { Catalog, Obstacle }
+import ./catalog { Catalog }
+import ./days { Day }
 import ./drift { Drift, Verdict }
 import ./fraction { Fraction }
 import ./old_table { Answer, OldTable, Request }
@@ -15,6 +16,7 @@ type UnitCell = Text
 // The price is for one of the unit that the order was converted to.
 pub data Order {
   id: Text,
+  date: Text = "",  // As it was written, which needn't be a day.
   product: Text = "",
   quantity: Fraction,
   source: UnitCell,
@@ -26,16 +28,22 @@ Order is csv.Csv { id as "order", source as "from", target as "to" }
 
 pub fn read(text: Str) -> List<Order> {
   require_separate_rows(text)
-  options = csv.RecordOptions { allow_missing: ["product", "price"], trim_cells: true }
+  options = csv.RecordOptions { allow_missing: ["date", "product", "price"], trim_cells: true }
   csv.decode<Order>(with_plain_headings(text), ',', options)
 }
+
+pub fn has_date_column(text: Str) -> Bool {
+  csv.named_reader(text, ',').names.any(heading => plain_heading(heading) == "date")
+}
+
+fn plain_heading(heading: Str) -> Text { heading.trim().lower_ascii() }
 
 // Puts our headings in lower case. A column that may be missing would otherwise go unnoticed.
 fn with_plain_headings(text: Str) -> Text {
   var header = csv.reader(text, ','), changes = List<csv.Change>()
   if not header.next() { return text }
   for column, heading in header.row {
-    name = heading.trim().lower_ascii()
+    name = plain_heading(heading)
     if csv.column_names<Order>().has(name) { changes.push(:set(header.row_number, column, name)) }
   }
 
@@ -82,7 +90,7 @@ fn stray_quote(column: Str, line: Int) -> csv.RecordError {
 pub type Outcome =
   | compared(before: Fraction, after: Fraction, verdict: Verdict)
   | no_old_answer(after: Fraction, reason: Text)
-  | refused(before: Fraction?, obstacle: Obstacle)
+  | refused(before: Fraction?, reason: Text)
 
 pub data Reconversion { order: Order, outcome: Outcome }
 
@@ -94,10 +102,14 @@ pub fn reconvert(orders: [Order], catalog: Catalog, tolerance: Fraction) -> List
 }
 
 fn outcome_of(order: Order, catalog: Catalog, tolerance: Fraction) -> Outcome {
+  day = Day.read(order.date)
   after = catalog.convert(
-    order.quantity, order.source, order.target, order.product,
+    order.quantity, order.source, order.target, order.product, day,
   ) catch obstacle {
-    return :refused(old_quantity(order) catch _ { none }, obstacle)
+    return :refused(
+      old_quantity(order) catch _ { none },
+      catalog.reason(obstacle, order.product, day),
+    )
   }
 
   before = old_quantity(order) catch e { return :no_old_answer(after, e.reason) }
@@ -144,25 +156,28 @@ fn Reconversion.overcharge(self) -> Fraction? {
 
 fn shown(quantity: Fraction?) -> Text { quantity?.significant(quantity_digits) else "" }
 
-pub spec fn Order.is_named_by(self, row: [Text]) -> Bool {
-  row.size == 8
+pub spec fn Order.is_named_by(self, row: [Text], has_dates: Bool) -> Bool {
+  shift = if has_dates { 1 } else { 0 }
+  row.size == 8 + shift
     and row[0] == @id
-    and row[1] == @product
-    and row[2].ends_with(@source)
-    and row[3] == @target
+    and (not has_dates or row[1] == @date)
+    and row[1 + shift] == @product
+    and row[2 + shift].ends_with(@source)
+    and row[3 + shift] == @target
 }
 
-fn Reconversion.row(self) -> List<Text> {
-  claim @order.is_named_by(result)
+fn Reconversion.row(self, has_dates: Bool) -> List<Text> {
+  claim @order.is_named_by(result, has_dates)
 
   overcharge = @overcharge()?.fixed(money_places) else ""
   cells: List<Text> = match @outcome {
     :compared(before, after, verdict) => [shown(before), shown(after), overcharge, verdict.name]
     :no_old_answer(after, reason) => ["", shown(after), "", "not compared: {reason}"]
-    :refused(before, obstacle) => [shown(before), "", "", "refused: {obstacle.text()}"]
+    :refused(before, reason) => [shown(before), "", "", "refused: {reason}"]
   }
 
-  [@order.id, @order.product, "{@order.quantity} {@order.source}", @order.target] + cells
+  start: List<Text> = if has_dates { [@order.id, @order.date] } else { [@order.id] }
+  start + [@order.product, "{@order.quantity} {@order.source}", @order.target] + cells
 }
 
 fn count_line(results: [Reconversion]) -> Text {
@@ -189,16 +204,18 @@ fn cost_line(results: [Reconversion]) -> Text {
   "{priced} priced and compared: {totals}, net {over.minus(under).fixed(money_places)}\n"
 }
 
-pub fn report(results: [Reconversion]) -> Text {
+pub fn report(results: [Reconversion], has_dates: Bool = false) -> Text {
   // It begins with a table that has a header, and then a row for each order, in order.
   claim any unicode.format_table(rows, _) returned listing {
     result.starts_with(listing)
       and rows.size == results.size + 1
-      and every at, each in results { each.order.is_named_by(rows[at + 1]) }
+      and every at, each in results { each.order.is_named_by(rows[at + 1], has_dates) }
   }
 
-  header: List<Text> = ["order", "product", "ordered", "to", "old", "new", "overcharge", "verdict"]
-  rows = [header] + results.map(each => each.row())
-  listing = unicode.format_table(rows, [:left, :left, :left, :left, :right, :right, :right])
+  start: List<Text> = if has_dates { ["order", "date"] } else { ["order"] }
+  header = start + ["product", "ordered", "to", "old", "new", "overcharge", "verdict"]
+  rows = [header] + results.map(each => each.row(has_dates))
+  alignments = List.filled(start.size + 3, unicode.Align.left) + [:right, :right, :right]
+  listing = unicode.format_table(rows, alignments)
   "{listing}\n{count_line(results)}{cost_line(results)}"
 }

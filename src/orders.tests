@@ -228,3 +228,20 @@ test "every column is read, however its heading is written and wherever it is" (
     },
   ]
 }
+
+fn dated_outcome(date: Str) -> Outcome {
+  catalog = Catalog.of(Definitions.read("[flour] from 2024-03-01\nsack = 25 kg"))
+  past = read("order,DATE,product,quantity,from,to\nA,{date},Flour,2,sack,kg")
+  reconvert(past, catalog, tolerance: number("0.1"))[0].outcome
+}
+
+test "a date is read without the spaces around it" {
+  expect dated_outcome(each("2024-03-01", " 2024-03-01 "))
+    == :compared(number("50"), number("50"), :exact)
+}
+
+test "a cell that isn't a day counts as no date, and leaves the old quantity alone" {
+  date = each("", "2025-02-29", "2024-3-1", "2024-03-01 10:00", "\"March 1,\n2024\"")
+  expect dated_outcome(date)
+    == :refused(number("50"), `nothing defines "sack" (no YYYY-MM-DD date)`)
+}
