@@ -1,5 +1,5 @@
 // All the units of a file whose definitions agree.
-import ./days { Day }
+import ./days { Day, Span }
 import ./definitions { Definition, Definitions, has_density_line }
 import ./exact { Powers }
 import ./fraction { Fraction }
@@ -70,6 +70,11 @@ fn Catalog.scope_for(self, product: Str, day: Day?) -> read Scope {
 
   history = @products.get(units.plain_name(product)) else return @general
   history.on(day)
+}
+
+// Every day, in order, in spans over which none of the product's conversions changes.
+pub fn Catalog.spans(self, product: Str) -> List<Span> {
+  @products.get(units.plain_name(product))?.spans() else [Span {}]
 }
 
 pub type Obstacle =

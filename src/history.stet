@@ -35,6 +35,11 @@ pub fn History.on(self, day: Day?) -> read Scope {
   @periods[@periods.partition_point(period => period.days.last < known)].scope
 }
 
+// Every day, in order, in spans over which no conversion changes.
+pub fn History.spans(self) -> List<Span> {
+  if @periods.is_empty() { [Span {}] } else { @periods.map(period => period.days) }
+}
+
 // Cuts the calendar wherever a line starts or ends.
 fn steady_spans(lines: [Definition]) -> List<Span> {
   var spans = List<Span>(), first = days.earliest

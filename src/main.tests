@@ -339,3 +339,129 @@ test "a date column is shown even if it has no dates, however it's headed" with 
     expect result.exit_code == 0 and result.stdout.starts_with("order  date  product  ordered")
   })
 }
+
+const changing_packs = """
+  1000 gram = 1 kilogram
+  tonne = 1000 kilogram
+  pound = 0.45359237 kilogram
+  16 ounce = 1 pound
+  hundredweight = 100 pound
+  ton = 2000 pound
+  100 centimetre = 1 metre
+  1000 millimetre = 1 metre
+  inch = 2.54 centimetre
+  foot = 12 inch
+  yard = 3 foot
+  square metre = metre^2
+  square foot = foot^2
+  square yard = yard^2
+  1000 millilitre = 1 litre
+  cubic metre = metre^3
+  cubic foot = foot^3
+  gallon = 231 inch^3
+  4 quart = 1 gallon
+  2 pint = 1 quart
+  16 fluid ounce = 1 pint
+  gsm = gram/metre^2
+  osy = ounce/yard^2
+  dozen = 12 each
+  gross = 12 dozen
+  minute = 60 second
+  hour = 60 minute
+  [olive oil]
+  density = 0.916 kg/l
+  bottle = 750 ml
+  case = 12 bottles
+  drum = 200 l
+  [flour]
+  pallet = 40 sacks
+  [flour] until 2024-02-29
+  sack = 50 lb
+  [flour] from 2024-03-01 until 2024-12-31
+  sack = 25 kg
+  [flour] from 2024-06-01
+  sack = 25000 g
+  [eggs]
+  tray = 30 each
+  case = 12 trays
+  [eggs] from 2022-01-01 until 2022-12-31
+  each = 57 g
+  [eggs] from 2024-01-01
+  each = 57 g
+  [copy paper]
+  ream = 500 each
+  [copy paper] until 2021-06-30
+  case = 5 reams
+  [copy paper] from 2021-07-01
+  case = 10 reams
+  [honey] from 2020-01-01
+  jar = 340 g
+  """
+
+test "compare shows when each old factor went stale" with scenarios {
+  with_tool(() => {
+    write_file("units.txt", changing_packs)
+    result = run_command("compare")
+    expect result.exit_code == 1
+    expect result.stdout == """
+      product     from                   to                        old          new  old is off  verdict
+                  kilogram               gram                     1000         1000          0%  exact
+                  tonne                  kilogram                 1000         1000          0%  exact
+                  pound                  ounce                      16           16          0%  exact
+                  pound                  kilogram               0.4536   0.45359237   +0.00168%  rounding
+                  foot                   inch                       12           12          0%  exact
+                  yard                   foot                        3            3          0%  exact
+                  metre                  centimetre                100          100          0%  exact
+                  metre                  millimetre               1000         1000          0%  exact
+                  inch                   centimetre               2.54         2.54          0%  exact
+                  foot                   metre                  0.3048       0.3048          0%  exact
+                  litre                  millilitre               1000         1000          0%  exact
+                  gallon                 quart                       4            4          0%  exact
+                  quart                  pint                        2            2          0%  exact
+                  pint                   fluid ounce                16           16          0%  exact
+                  gallon                 litre                   3.785  3.785411784    -0.0109%  rounding
+                  dozen                  each                       12           12          0%  exact
+                  gross                  dozen                      12           12          0%  exact
+                  kilogram               pound                     2.2  2.204622622      -0.21%  wrong
+                  ton                    pound                    2000         2000          0%  exact
+                  ton                    kilogram                 1016    907.18474        +12%  wrong
+                  hundredweight          pound                     100          100          0%  exact
+                  cubic metre            litre                    1000         1000          0%  exact
+                  cubic foot             litre                   28.32  28.31684659    +0.0111%  rounding
+                  cubic metre            cubic foot              35.31  35.31466672    -0.0132%  rounding
+                  pint                   millilitre                568   473.176473        +20%  wrong
+                  ounce                  gram                    28.35  28.34952313   +0.00168%  rounding
+                  square yard            square foot                 9            9          0%  exact
+                  square metre           square foot             10.76  10.76391042    -0.0363%  rounding
+                  square yard            square metre            0.863   0.83612736      +3.21%  wrong
+                  ounce per square yard  gram per square metre  33.906  33.90574747  +0.000745%  rounding
+                  gross                  each                      144          144          0%  exact
+                  litre                  kilogram                    1                           refused: needs the product's density
+      olive oil   bottle                 millilitre                750          750          0%  exact
+      olive oil   case                   bottle                     12           12          0%  exact
+      olive oil   case                   litre                       9            9          0%  exact
+      olive oil   litre                  kilogram                0.916        0.916          0%  exact
+      olive oil   drum                   litre                     200          200          0%  exact
+      olive oil   drum                   kilogram                  190        183.2      +3.71%  wrong
+      flour       sack                   kilogram                   25   22.6796185      +10.2%  wrong until 2024-02-29
+      flour       sack                   kilogram                   25           25          0%  exact from 2024-03-01
+      flour       pallet                 sack                       40           40          0%  exact
+      flour       sack                   pound                      50           50          0%  exact until 2024-02-29
+      flour       sack                   pound                      50  55.11556555      -9.28%  wrong from 2024-03-01
+      eggs        tray                   each                       30           30          0%  exact
+      eggs        case                   tray                       12           12          0%  exact
+      eggs        case                   dozen                      30           30          0%  exact
+      eggs        dozen                  gram                      684          684          0%  exact from 2022-01-01 until 2022-12-31
+      eggs        dozen                  gram                      684          684          0%  exact from 2024-01-01
+      copy paper  ream                   each                      500          500          0%  exact
+      copy paper  case                   ream                       10            5       +100%  wrong until 2021-06-30
+      copy paper  case                   ream                       10           10          0%  exact from 2021-07-01
+      copy paper  case                   each                     2500         2500          0%  exact until 2021-06-30
+      copy paper  case                   each                     2500         5000        -50%  wrong from 2021-07-01
+      honey       gallon                 pound                      12                           refused: needs the product's density (no YYYY-MM-DD date)
+
+      49 pairs: 9 wrong, 7 rounding, 31 exact, 2 refused
+
+      """
+  })
+}

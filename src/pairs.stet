@@ -1,6 +1,7 @@
 // The old table's pairs, and how each compares with the exact factor.
 import unicode
-import ./catalog { Catalog, Obstacle }
+import ./catalog { Catalog }
+import ./days { Day, Span }
 import ./drift { Drift, Verdict }
 import ./fraction { Fraction }
 import ./old_table { Entry, OldTable }
@@ -41,7 +42,12 @@ pub fn Pair.is_looked_up(self) -> Bool {
     and unicode.lower(unicode.trim(@product)) == @product
 }
 
-pub type Outcome = compared(exact: Fraction, drift: Drift, verdict: Verdict) | refused(Obstacle)
+// As many days in a row as have the same exact factor.
+pub data Run { days: Span, exact: Fraction, drift: Drift, verdict: Verdict }
+
+pub type Runs = List<Run> where not it.is_empty()
+
+pub type Outcome = compared(Runs) | refused(reason: Text)
 
 pub data Comparison { pair: Pair, outcome: Outcome }
 
@@ -53,48 +59,81 @@ pub fn compare(pairs: [Pair], catalog: Catalog, tolerance: Fraction) -> List<Com
 }
 
 fn outcome_of(pair: Pair, catalog: Catalog, tolerance: Fraction) -> Outcome {
-  exact = catalog.convert(
-    Fraction.whole(1),
-    pair.source,
-    pair.target,
-    pair.product,
-  ) catch obstacle {
-    return :refused(obstacle)
+  var runs = List<Run>()
+  for span in catalog.spans(pair.product) {
+    exact = pair.exact_on(span.first, catalog) catch _ { continue }
+    if edit runs.last() is some(run) and run.days.last + 1 == span.first and run.exact == exact {
+      run.days = Span { first: run.days.first, last: span.last }
+    } else {
+      runs.push(Run.of(pair, span, exact, tolerance))
+    }
   }
 
-  drift = Drift.between(pair.factor, exact)
-  :compared(exact, drift, drift.verdict(tolerance))
+  if Runs.of(runs) is some(found) { return :compared(found) }
+
+  exact = pair.exact_on(none, catalog) catch obstacle {
+    return :refused(catalog.reason(obstacle, pair.product, none))
+  }
+
+  // This takes a unit that each day's density or piece size makes too large to work with.
+  :compared([Run.of(pair, Span {}, exact, tolerance)])
 }
 
-pub fn Comparison.is_problem(self) -> Bool { @outcome is :refused(_) | :compared(_, _, :wrong) }
+fn Pair.exact_on(self, day: Day?, catalog: Catalog) -> Fraction {
+  catalog.convert(Fraction.whole(1), @source, @target, @product, day)
+}
+
+fn Run.of(pair: Pair, days: Span, exact: Fraction, tolerance: Fraction) -> Run {
+  drift = Drift.between(pair.factor, exact)
+  Run { days, exact, drift, verdict: drift.verdict(tolerance) }
+}
+
+// It's none for a pair that never converts.
+fn Comparison.worst(self) -> Verdict? {
+  :compared(runs) = @outcome else return none
+  worst_first: [Verdict; 3] = [:wrong, :rounding, :exact]
+  worst_first.first_where(verdict => runs.any(run => run.verdict == verdict))
+}
+
+pub fn Comparison.is_problem(self) -> Bool { @worst() is none | some(:wrong) }
 
 pub spec fn Pair.is_named_by(self, row: [Text]) -> Bool {
   row.size == 7 and row[0] == @product and row[1] == @source and row[2] == @target
 }
 
-fn Comparison.row(self) -> List<Text> {
-  claim @pair.is_named_by(result)
+fn Pair.row(self, exact: Str, drift: Str, verdict: Str) -> List<Text> {
+  claim @is_named_by(result)
 
-  cells: List<Text> = match @outcome {
-    :compared(exact, drift, verdict) => [exact.significant(10), drift.text(), verdict.name]
-    :refused(obstacle) => ["", "", "refused: {obstacle.text()}"]
+  [@product, @source, @target, @factor.exact(), exact, drift, verdict]
+}
+
+fn Comparison.rows(self) -> List<List<Text>> {
+  claim not result.is_empty() and every row in result { @pair.is_named_by(row) }
+
+  match @outcome {
+    :compared(runs) => runs.map(
+      run => @pair.row(
+        run.exact.significant(10),
+        run.drift.text(),
+        run.days.after(run.verdict.name),
+      )
+    )
+    :refused(reason) => [@pair.row("", "", "refused: {reason}")]
   }
-
-  [@pair.product, @pair.source, @pair.target, @pair.factor.exact()] + cells
 }
 
 pub fn report(comparisons: [Comparison]) -> Text {
-  // It begins with a table that has a header, and then a row for each pair, in order.
+  // It begins with a table that has a header, and then each pair's rows, in order.
   claim any unicode.format_table(rows, _) returned listing {
     result.starts_with(listing)
-      and rows.size == comparisons.size + 1
-      and every at, comparison in comparisons { comparison.pair.is_named_by(rows[at + 1]) }
+      and rows.size > 0
+      and rows[1..] == comparisons.flat_map(comparison => comparison.rows())
   }
 
   header: List<Text> = ["product", "from", "to", "old", "new", "old is off", "verdict"]
-  rows = [header] + comparisons.map(comparison => comparison.row())
+  rows = [header] + comparisons.flat_map(comparison => comparison.rows())
   counts = Verdict.all.map(verdict => {
-    count = comparisons.count(each => each.outcome is :compared(_, _, found) and found == verdict)
+    count = comparisons.count(each => each.worst() == verdict)
     "{count} {verdict.name}"
   })
 

@@ -32,3 +32,57 @@ test "an old factor has to be a number above zero" {
   OldTable.entries.answer_next([entry("pound", "kilogram", each("0", "-1", "NaN"))])
   expect old_pairs() fails BadFactor { .. }
 }
+
+// The old table says that a sack is 25 kg.
+fn sack_against(sections: Str) -> List<Comparison> {
+  OldTable.entries.answer_next([entry("sack", "kilogram", "25", product: "flour")])
+  compare(old_pairs(), Catalog.of(Definitions.read(sections)), tolerance: number("0.1"))
+}
+
+fn verdicts(comparisons: [Comparison]) -> List<Text> { comparisons[0].rows().map(row => row[6]) }
+
+test "a run ends where the factor changes, even if the verdict doesn't" {
+  comparisons = sack_against("""
+    [flour] from 2024-01-01
+    sack = 25 kg
+    [flour] from 2023-01-01 until 2023-12-31
+    sack = 21 kg
+    [flour] until 2022-12-31
+    sack = 20 kg
+    """)
+
+  expect verdicts(comparisons)
+    == ["wrong until 2022-12-31", "wrong from 2023-01-01 until 2023-12-31", "exact from 2024-01-01"]
+  expect comparisons[0].is_problem()
+  expect report(comparisons).ends_with("\n1 pair: 1 wrong, 0 rounding, 0 exact, 0 refused\n")
+}
+
+test "a gap of one day ends a run, and isn't a problem" {
+  comparisons = sack_against("""
+    [flour] until 2024-02-28
+    sack = 25 kg
+    [flour] from 2024-03-01 until 2024-03-01
+    sack = 25 kg
+    [flour] from 2024-03-02
+    sack = 25.01 kg
+    """)
+
+  expect verdicts(comparisons) == [
+    "exact until 2024-02-28",
+    "exact from 2024-03-01 until 2024-03-01",
+    "rounding from 2024-03-02",
+  ]
+  expect not comparisons[0].is_problem()
+  expect report(comparisons).ends_with("\n1 pair: 0 wrong, 1 rounding, 0 exact, 0 refused\n")
+}
+
+test "sections that join up into all days add nothing to the verdict" {
+  sections = "[flour] until 2023-02-28\nsack = 25 kg\n[flour] from 2023-03-01\nsack = 25 kg"
+  expect verdicts(sack_against(sections)) == ["exact"]
+}
+
+test "a pair that never converts is refused as with no date" {
+  comparisons = sack_against("[flour] from 2024-01-01\nsack = 30 l")
+  expect verdicts(comparisons) == [`refused: nothing defines "sack" (no YYYY-MM-DD date)`]
+  expect comparisons[0].is_problem()
+}
