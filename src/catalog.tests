@@ -484,3 +484,114 @@ test "whatever is accepted converts as each line says, and any contradiction is 
     catalog.expect_holds(definitions.general + own, product)
   }
 }
+
+// A made-up product whose lines come and go around a leap day. The model takes one day at a time,
+// and checks and converts by a file with no dates that has just that day's lines.
+const calendar: [Str; 6] = [
+  "2024-02-26", "2024-02-27", "2024-02-28", "2024-02-29", "2024-03-01", "2024-03-02",
+]
+
+type Edge = Int where 1 <= it <= 4
+
+table Term   | text: Str               | defines: Str | needs: Str {
+  small_sack | "sack = 20 kg"          | "sack"       | "kg"
+  large_sack | "sack = 25 kg"          | "sack"       | "kg"
+  pallet     | "pallet = 40 sack"      | "pallet"     | "sack"
+  weighed    | "pallet = 1000 kg"      | "pallet"     | "kg"
+  backward   | "sack = 1/40 pallet"    | "sack"       | "pallet"
+  load       | "load = 2 pallet"       | "load"       | "pallet"
+  filled     | "sack = 50 l"           | "sack"       | "l"
+  density    | "density = 0.5 kg/l"    | ""           | "kg"
+  by_sack    | "density = 1/50 sack/l" | ""           | "sack"
+  piece      | "ea = 1/10 sack"        | "ea"         | "sack"
+}
+
+data Stint { term: Term, start: Edge?, end: Edge? } where (start else 1) <= (end else 4)
+
+fn Stint.covers(self, at: Int?) -> Bool {
+  if @start is none and @end is none { return true }
+  at is some(today) and (@start else today) <= today <= (@end else today)
+}
+
+// The first line of the file is a heading, and so is every other one.
+fn dated_file(stints: [Stint]) -> Text {
+  sections = stints.map(stint => {
+    from = if stint.start is some(at) { " from {calendar[at]}" } else { "" }
+    until = if stint.end is some(at) { " until {calendar[at]}" } else { "" }
+    "[p]{from}{until}\n{stint.term.text}\n"
+  })
+
+  sections.join("")
+}
+
+// Drops the lines that need an undefined unit, until there are none.
+fn working_on(stints: [Stint], at: Int?) -> List<Stint> {
+  var left = stints.filter(stint => stint.covers(at))
+  for _ in stints {
+    left = left.filter(stint => {
+      stint.term.needs is "kg" | "l" or left.any(other => other.term.defines == stint.term.needs)
+    })
+  }
+
+  left
+}
+
+fn file_on(stints: [Stint], at: Int?) -> Text {
+  "[p]\n{working_on(stints, at).map(stint => stint.term.text).join("\n")}"
+}
+
+const occasions: [Int?; 7] = [none, 0, 1, 2, 3, 4, 5]
+
+fn day_at(at: Int?) -> Day? { Day.read(calendar[try at]) }
+
+fn Catalog.answer(self, source: Str, target: Str, day: Day?) -> Text {
+  @convert(number("1"), source, target, "p", day).exact() catch obstacle { obstacle.text() }
+}
+
+fn expect_same_answers(catalog: Catalog, stints: [Stint]) {
+  for at in occasions {
+    model = Catalog.of(Definitions.read(file_on(stints, at)))
+    for source in ["sack", "pallet", "load", "l", "ea"] {
+      expect catalog.answer(source, "kg", day_at(at)) == model.answer(source, "kg", none)
+    }
+  }
+}
+
+// The fault is there on the day that it names, or on all of them, and so are the lines of its loop.
+fn expect_real_fault(refusal: Refusal, stints: [Stint]) {
+  named = occasions.filter(at => refusal.occasion is :always or refusal.occasion == :on(day_at(at)))
+  expect not named.is_empty()
+  for at in named {
+    expect reason_for(file_on(stints, at)) is not none
+    :contradiction(chain) = refusal.reason else continue
+    expect_proves_contradiction(chain, dated_file(stints))
+    for step in chain.steps {
+      if step.link.definition.line is some(line) { expect stints[line / 2 - 1].covers(at) }
+    }
+  }
+}
+
+// Returns whether the file was accepted.
+fn expect_as_modeled(stints: [Stint]) -> Bool {
+  is_all_used = stints.all(stint => occasions.any(at => working_on(stints, at).has(stint)))
+  catalog = Catalog.of(Definitions.read(dated_file(stints))) catch Refusal(refusal) {
+    expect (refusal.reason is :undefined(_)) == not is_all_used
+    if is_all_used { expect_real_fault(refusal, stints) }
+    return false
+  }
+
+  expect is_all_used and occasions.all(at => reason_for(file_on(stints, at)) is none)
+  expect_same_answers(catalog, stints)
+  true
+}
+
+test "each day is checked and converted as a file of just that day's lines would be" (
+  drawn: [Stint; 10],
+) {
+  // A line is only kept if it's accepted, or else nearly every file would be refused.
+  var kept = List<Stint>()
+  for at, stint in drawn {
+    _ = expect_as_modeled(drawn[at..].first_items(2) + kept)
+    if expect_as_modeled(kept + [stint]) { kept.push(stint) }
+  }
+}

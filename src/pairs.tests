@@ -86,3 +86,25 @@ test "a pair that never converts is refused as with no date" {
   expect verdicts(comparisons) == [`refused: nothing defines "sack" (no YYYY-MM-DD date)`]
   expect comparisons[0].is_problem()
 }
+
+type Sack = absent | small | large
+
+test "the runs are those of the days, taken one at a time" (sacks: [Sack; 7]) {
+  var file = "[flour]\n", expected = List<Text>(), start = 0
+  for at, sack in sacks {
+    if sack is :absent {
+      start = at + 1
+      continue
+    }
+
+    (size, verdict) = if sack is :small { (20, "wrong") } else { (25, "exact") }
+    file.add("[flour] from 2024-01-1{at} until 2024-01-1{at}\nsack = {size} kg\n")
+    if sacks.get(at + 1) != sack {
+      expected.push("{verdict} from 2024-01-1{start} until 2024-01-1{at}")
+      start = at + 1
+    }
+  }
+
+  if expected.is_empty() { expected.push(`refused: nothing defines "sack"`) }
+  expect verdicts(sack_against(file)) == expected
+}
