@@ -2,11 +2,14 @@
 """Runs the built program, $PROGRAM, on large inputs, and checks it against Python's fractions."""
 import os
 import subprocess
+from datetime import date, timedelta
 from fractions import Fraction
 from pathlib import Path
 
 PRODUCTS = 10_000
 ORDERS = 100_000
+DATED_PRODUCTS = 500
+DATED_ORDERS = 200_000
 CHAIN = 5_000
 POUND = Fraction("0.45359237")
 
@@ -41,6 +44,30 @@ def check_many_orders():
     assert pounds.endswith(f"(exactly {7 * 200 * density(9999) / POUND})\n"), pounds
 
 
+def check_dated_orders():
+    # Each product has ten sacks, of 90 days each with a gap of 10 after it, and its own first day.
+    def day(product, offset):
+        return date(2020, 1, 1) + timedelta(product + offset)
+
+    sections = [f"[p{n}]\npallet = 40 sacks\n" for n in range(DATED_PRODUCTS)]
+    sections += [
+        f"[p{n}] from {day(n, 100 * k)} until {day(n, 100 * k + 89)}\nsack = {n + k + 1} kg\n"
+        for k in reversed(range(10))
+        for n in range(DATED_PRODUCTS)
+    ]
+    Path("units.txt").write_text("".join(sections))
+    orders = [(n % DATED_PRODUCTS, n % 1021 - 10) for n in range(DATED_ORDERS)]
+    rows = (f"A,{day(product, offset)},p{product},1,pallet,kg\n" for product, offset in orders)
+    Path("orders.csv").write_text("order,date,product,quantity,from,to\n" + "".join(rows))
+
+    lines = run("orders", "orders.csv", exit_code=1).stdout.splitlines()[1:-2]
+    for line, (product, offset) in zip(lines, orders, strict=True):
+        if 0 <= offset < 1000 and offset % 100 < 90:
+            assert line.split()[6] == str(40 * (product + offset // 100 + 1)), line
+        else:
+            assert line.endswith(f'nothing defines "pallet" (on {day(product, offset)})'), line
+
+
 def check_long_loop():
     # Each unit comes before the one that it needs.
     links = (f"u{n} = {n + 1}/{n} u{n - 1}\n" for n in range(CHAIN, 0, -1))
@@ -55,4 +82,5 @@ def check_long_loop():
 
 
 check_many_orders()
+check_dated_orders()
 check_long_loop()
