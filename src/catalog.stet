@@ -1,9 +1,9 @@
 // All the units of a file whose definitions agree.
 import ./days { Day, Span }
-import ./definitions { Definition, Definitions, has_density_line }
+import ./definitions { Definition, Definitions }
 import ./exact { Powers }
 import ./fraction { Fraction }
-import ./history { History }
+import ./history { History, applies_on, has_dates, has_density_line, obeys, uses_only }
 import ./kinds { kind_of }
 import ./measure
 import ./scope { Scope }
@@ -26,7 +26,14 @@ pub fn Catalog.of(definitions: Definitions) -> Catalog {
   // A product's definition holds for that product while it's in force, unless it's idle.
   claim if succeeds {
     every name: Text, day: Day? {
-      result.scope_named(name, day).obeys(definitions.own(name), day)
+      obeys(result.scope_named(name, day), definitions.own(name), day)
+    }
+  }
+
+  // No line is used outside its dates, or for another product.
+  claim if succeeds {
+    every name: Text, day: Day? {
+      uses_only(result.scope_named(name, day), definitions.own(name), day)
     }
   }
 
@@ -46,30 +53,30 @@ pub fn Catalog.of(definitions: Definitions) -> Catalog {
   general = Scope.general(definitions.general)
   var products = Map<Text, History>()
   for name, own in definitions.products {
-    history = History.of(general, own)
+    own_history = History.of(general, own)
     prove every day: Day? {
-      every definition in definitions.general { history.on(day).holds(definition) }
+      every definition in definitions.general { own_history.on(day).holds(definition) }
     } by {
-      scope.still_holds(general, history.on(day), definition)
+      scope.still_holds(general, own_history.on(day), definition)
     }
 
-    products[name] = history
+    products[name] = own_history
   }
 
   Catalog { general, products, dated: definitions.dated }
 }
 
 pub spec fn Catalog.scope_named(self, name: Str, day: Day?) -> Scope {
-  history = @products.get(name) else return @general
-  history.on(day)
+  own = @products.get(name) else return @general
+  own.on(day)
 }
 
 // A product that has no definitions of its own gets the general ones.
 fn Catalog.scope_for(self, product: Str, day: Day?) -> read Scope {
   claim identical(result, @scope_named(units.plain_name(product), day))
 
-  history = @products.get(units.plain_name(product)) else return @general
-  history.on(day)
+  own = @products.get(units.plain_name(product)) else return @general
+  own.on(day)
 }
 
 // Every day, in order, in spans over which none of the product's conversions changes.

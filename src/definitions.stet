@@ -25,10 +25,6 @@ pub fn in_force(lines: [Definition], day: Day?) -> List<Definition> {
   lines.filter(line => line.is_in_force(day))
 }
 
-pub spec fn has_density_line(lines: [Definition], day: Day?) -> Bool {
-  lines.any(line => line.subject is :density and line.is_in_force(day))
-}
-
 pub fn Definition.place(self) -> Text {
   if @line is some(line) { "line {line}" } else { "built in" }
 }

@@ -37,9 +37,9 @@ pub fn converts_as_defined(
   Definition { left, right, .. } = definition
   spec is_general = definitions.general.any(each => identical(each, definition))
   spec is_own = definitions.own(name).any(each => identical(each, definition))
-  spec applies = is_general or (is_own and definition.is_in_force(day))
+  spec applies = is_general or (is_own and applies_on(definition, day))
   spec is_idle = not is_general
-    and definitions.own(name).any(each => each.days is not none)
+    and has_dates(definitions.own(name))
     and catalog.scope_named(name, day).lacks_unit_of(definition)
   converted = catalog.convert_units(left.number, left.unit, right.unit, product, day) catch e {
     return proof_only(not applies or is_idle or e is measure.TooLarge(_))

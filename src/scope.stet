@@ -3,7 +3,6 @@
 // The first usable definition of a unit gives its size. Then every definition is checked against
 // those sizes, so a unit may be defined any number of times, in any order.
 import ./chain { Chain, Contradiction, Link }
-import ./days { Day }
 import ./definitions { Definition }
 import ./exact { Exact, Powers }
 import ./fraction { Fraction }
@@ -48,6 +47,9 @@ pub type Scope {
   pub readonly bridges: Bridges = Bridges {},
   piece_source: Definition? = none,
   density_source: Definition? = none,
+
+  // The product's lines that it was worked out from. It depends on no others.
+  pub readonly made_from: ProofOnly<List<Definition>> = proof_only([]),
 }
   // A product never gives a general unit another size.
   claim every name, _ in @derived { not @inherited.has(name) }
@@ -55,6 +57,7 @@ pub type Scope {
 pub data UnknownUnit { name: Text }
 
 pub fn Scope.general(definitions: [Definition]) -> Scope {
+  claim if succeeds { result.made_from.is_empty() }
   claim if succeeds { result.is_general() and result.keeps_kinds() }
   claim if succeeds {
     every definition in definitions { result.holds(definition) }
@@ -78,7 +81,10 @@ pub fn Scope.general(definitions: [Definition]) -> Scope {
 // Adds one product's definitions to the general ones, which they have to agree with.
 pub fn Scope.for_product(general: Scope, definitions: [Definition]) -> Scope {
   proved require general.is_general()
-  claim if succeeds { result.extends(general) }
+  claim if succeeds {
+    result.extends(general) and identical(result.made_from, definitions)
+  }
+
   claim if succeeds and general.keeps_kinds() { result.keeps_kinds() }
   claim if succeeds {
     every definition in definitions { result.holds(definition) }
@@ -89,7 +95,7 @@ pub fn Scope.for_product(general: Scope, definitions: [Definition]) -> Scope {
     definitions.any(definition => definition.subject is :density)
   }
 
-  var scope = Scope { inherited: general.inherited }
+  var scope = Scope { inherited: general.inherited, made_from: proof_only(definitions) }
   scope.derive(definitions)
   scope.require_all_known(definitions)
   for definition in definitions { scope.take_bridge_from(definition) }
@@ -147,6 +153,12 @@ fn Scope.find(self, name: Str) -> read Derived? { @derived.get(name) else @inher
 
 pub fn Scope.knows(self, name: Str) -> Bool {
   Base.from_name(name) is not none or @find(name) is not none
+}
+
+pub fn Scope.knows_units_of(self, definition: Definition) -> Bool {
+  claim result or @lacks_unit_of(definition)
+
+  @first_unknown(definition.left.unit) is none and @first_unknown(definition.right.unit) is none
 }
 
 fn Scope.first_unknown(self, unit: Unit) -> Text? {

@@ -67,15 +67,6 @@ pub spec fn Scope.lacks_unit_of(self, definition: Definition) -> Bool {
   @value_of(definition.left.unit) is none or @value_of(definition.right.unit) is none
 }
 
-// Whether each of a product's lines that's in force holds, or is idle. With no dates, none is idle.
-pub spec fn Scope.obeys(self, lines: [Definition], day: Day?) -> Bool {
-  every line in lines {
-    not line.is_in_force(day)
-      or @holds(line)
-      or (@lacks_unit_of(line) and lines.any(each => each.days is not none))
-  }
-}
-
 // Whether each old unit that's defined converts to its own kind, as the gallon does to a volume.
 pub spec fn Scope.keeps_kinds(self) -> Bool {
   every name: Text { @keeps_kind(name) }
