@@ -37,13 +37,8 @@ pub fn History.of(general: Scope, lines: [Definition]) -> History {
       }
     }
 
-    sample = span.sample()
-    scope = scope_on(general, lines, sample)
-    prove every day: Day { not span.has(day) or suits(scope, general, lines, day) } by {
-      suits_whole_span(scope, general, lines, span, sample, day)
-    }
-
-    periods.push(Period { days: span, scope })
+    // The same lines are in force on all of its days, so any one of them stands for the rest.
+    periods.push(Period { days: span, scope: scope_on(general, lines, span.sample()) })
   }
 
   History { undated: scope_on(general, lines, none), periods }

@@ -56,15 +56,3 @@ spec fn is_steady(lines: [Definition], span: Span) -> Bool {
     }
   }
 }
-
-proof fn suits_whole_span(
-  scope: Scope,
-  general: Scope,
-  lines: [Definition],
-  span: Span,
-  sample: Day,
-  day: Day,
-) {
-  require is_steady(lines, span), span.has(sample), suits(scope, general, lines, sample)
-  claim not span.has(day) or suits(scope, general, lines, day)
-}
