@@ -4,6 +4,10 @@
 - **Is a circle of lines idle?** `pallet = 40 sacks` beside `sack = 1/40 pallet` reaches no base unit
   on a day when nothing else gives the sack. Neither needs a unit that's undefined, so we don't call
   them idle, and the file is refused as any circle is. Leaving them out could hide a contradiction.
+- **Should a comma and a line break stop `orders` in any column?** They only do in a unit cell. In
+  another, such as the product or the date, two stray `"` marks still swallow an order if one of
+  their rows is also short of a cell. That's a gap in rule 5, but it reads just like a note of two
+  lines, and such files have to keep their answers.
 
 ## Rules that must always hold
 1. On every day, and with no date, converting to another unit and back gives exactly the original
@@ -50,7 +54,7 @@
 - A malformed row stops `orders`. So does a quoted cell in any column that runs into the next row,
   as a bare `"` for an inch or a ditto would. A row may have several lines, if only one of them has
   the commas of a whole row, and no unit cell has both a comma and a line break.
-- An order's date is read without the spaces around it. One with a time of day counts as no date.
+- An order's date is read and shown without the spaces around it. One with a time of day counts as no date.
 - A loop follows the old module: a product's pair comes before a general one, and a pair with no
   opposite is reversed by dividing. A general loop isn't repeated for each product.
 - An old entry that the old module never finds, such as one under "kg" or "Flour", is in no loop.

@@ -29,9 +29,9 @@ Three reports show the damage:
     out/untangle orders examples/orders.csv   # past orders, converted the old way and the new
 
 An error of up to 0.1% is marked `rounding` and a larger one `wrong`, which `--tolerance PERCENT`
-changes. Orders are a CSV with the columns order, quantity, from and to, and optionally product and
-price, in any case. Other columns are ignored. A price is for one of the `to` unit, and the report
-adds up what the old factors cost.
+changes. Orders are a CSV with the columns order, quantity, from and to, and optionally date, product
+and price, in any case. Other columns are ignored. A price is for one of the `to` unit, and the
+report adds up what the old factors cost.
 
 The exit code is 1 if something is refused, wrong or can't be compared, 2 for a bad command line or
 a file that can't be read, and 3 if output was lost. A closed pipe, as with `| head`, ends the run
@@ -60,6 +60,36 @@ definitions agree. Add `drum = 190 kg` below the olive oil's drum, and the file 
       = 47500/229 litre  line 7: density = 0.916 kg/l
       = 475/458 drum     line 8: drum = 200 l
 
+## Dates
+A product's heading may be followed by `from DAY`, `until DAY`, or both in that order. A day is
+written YYYY-MM-DD, and both ends count. Sections may come in any order, overlap or leave gaps.
+
+    [flour]
+    pallet = 40 sacks
+    [flour] until 2024-02-29
+    sack = 50 lb
+    [flour] from 2024-03-01
+    sack = 25 kg
+
+On a day, a product has the general lines, its undated lines and its sections that cover that day.
+With no date, it has just the first two. A product's line is *idle*, and left out, while it needs a
+unit that nothing in force defines, or only idle lines do, as the pallet does with no date. A line
+that's always idle is refused as undefined. What's in force has to agree on every day and with no
+date, or the whole file is refused, and a fault that only some days have names one of them.
+
+    $ out/untangle convert 3 pallets lb --product flour --on 2024-02-29
+    3 pallet = 6000 pound
+    $ out/untangle convert 3 pallets lb --product flour
+    untangle: can't convert pallets to lb for flour: nothing defines "pallet" (no YYYY-MM-DD date)
+
+`orders` converts each order by its `date`, and shows that column if the file has it. A cell that
+isn't a day counts as no date. The old module's quantities don't depend on dates.
+
+`compare` gives a pair a row for each run of days with the same exact factor, such as
+`wrong until 2024-02-29` and then `exact from 2024-03-01`, and none for days on which it doesn't
+convert. One that never converts is refused as with no date. The last line and the exit code count
+each pair once, by its worst row.
+
 ## Limits
 - **A pack doesn't give a density.** `drum = 200 l` beside `drum = 183.2 kg` is refused until the
   product has a `density` line, and then all three have to agree.
@@ -77,41 +107,49 @@ definitions agree. Add `drum = 190 kg` below the olive oil's drum, and the file 
   100% the other way. Only `--tolerance 0` speaks for every chain.
 
 ## What's proved, and what isn't
-**Proved,** for any file of definitions that's accepted, any product and any quantity. The proofs
-start once the file's lines and the two units have been read, and end before display rounding.
-src/rules.stet states the first three.
+**Proved,** for any file of definitions that's accepted, any product, any quantity, and any day or
+none. The proofs start once the file's lines, the day and the two units have been read, and end
+before display rounding. src/rules.stet states the first three.
 - Whatever converts from one unit to another converts back, to exactly the original quantity.
-- The old module's weights and volumes never convert to each other unless that product's own section
-  has a density line. Without one, any two units that count pieces alike only convert if they're
-  made of the same base units, so kg/h never becomes l/h. Nor can a piece size stand in for a
-  density, so l*each never becomes kg.
+- The old module's weights and volumes never convert to each other unless that product has a
+  density line of its own in force. Without one, any two units that count pieces alike only convert
+  if they're made of the same base units, so kg/h never becomes l/h. Nor can a piece size stand in
+  for a density, so l*each never becomes kg.
 - Each definition's left side converts to exactly its right side, unless it's refused as too large.
-  A general one does for every product, and a product's, such as its density, for that product.
-- Every answer is exactly the same amount, by the named product's units, density and piece size.
-  Known units of one kind are only ever refused as too large.
+  A general one does for every product, and a product's, such as its density, for that product
+  while it's in force. A product with dated lines is let off for a line that has an unknown unit
+  that day, as an idle one does.
+- A product's units, density and piece size are worked out from none of its lines but those in
+  force that day. With no date, no dated line is used.
+- Every answer is exactly the same amount, by the named product's units, density and piece size
+  that day. Known units of one kind are only ever refused as too large.
 
-**Proved of the reports:** `compare` and `orders` make a row that names each entry that the Python
-listed, or each order that was read, in order. The whole report is then printed, or the exit code is
-3, or 141 for a closed pipe. The proof doesn't cover a row's numbers or verdict, or how the rows are
-laid out as lines.
+**Proved of the reports:** `compare` and `orders` make at least one row that names each entry that
+the Python listed, or one for each order that was read, in order. The whole report is then printed,
+or the exit code is 3, or 141 for a closed pipe. The proof doesn't cover a row's numbers, verdict or
+run of days, or how the rows are laid out as lines.
 
 The proofs say nothing of a run that panics or runs out of memory, and they trust Stet's libraries.
 
-**Checked on every run:** each definition holds for the sizes that were derived, and each old unit
-has its kind. The proofs above rest on those two checks, and show that no file gets past them, but
-not that a good file is accepted. It's also checked that a loop that's shown as a contradiction
-multiplies out to its own unit and a number other than 1, and that reducing a fraction leaves no
-remainder.
+**Checked on every run:** each definition holds for the sizes that were derived, each old unit has
+its kind, and each line that's left out as idle has an unknown unit. The proofs above rest on those
+three checks, and show that no file gets past them, but not that a good file is accepted. It's also
+checked that a loop that's shown as a contradiction multiplies out to its own unit and a number
+other than 1, and that reducing a fraction leaves no remainder.
 
 **Only tested:**
 - That definitions that agree are accepted, within the limits in NOTES.md, that a contradiction is
   refused with a real loop, and that a product has no unit or piece size that its lines don't give.
   The tests use made-up shops whose true sizes are known, and work out each loop again.
+- That just the idle lines are left out, that one that's always idle is refused, and that a fault and
+  its loop belong to the day that's named. These and `compare`'s runs are tested against models that
+  take one day at a time.
 - Abbreviations, and the list of which old unit has which kind. A script tries every unit and every
   abbreviation in the old module, and checks that `compare` lists every entry of its tables.
 - The old table's loops, against a search of every chain in small tables, for each product, and
   which entries the old module never looks up.
-- That no order is lost in reading a CSV, even with stray quote marks.
-- Reading the files and the command line, which product a line is under, matching a name however
-  it's typed, passing the right product and units to a conversion, and where "too large" begins.
+- That no order is lost in reading a CSV, even with stray quote marks, but for the gap in NOTES.md.
+- Reading the files, the days and the command line, which heading a line is under, matching a name
+  however it's typed, passing the right product, day and units to a conversion, and where
+  "too large" begins.
 - Rounding, verdicts, costs, the layout of the reports, and all of the Python.
