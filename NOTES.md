@@ -5,9 +5,9 @@
   on a day when nothing else gives the sack. Neither needs a unit that's undefined, so we don't call
   them idle, and the file is refused as any circle is. Leaving them out could hide a contradiction.
 - **Should a comma and a line break stop `orders` in any column?** They only do in a unit cell. In
-  another, such as the product or the date, two stray `"` marks still swallow an order if one of
-  their rows is also short of a cell. That's a gap in rule 5, but it reads just like a note of two
-  lines, and such files have to keep their answers.
+  the product or an extra column, two stray `"` marks still swallow an order if one of their rows is
+  also short of a cell. That's a gap in rule 5, but it reads just like a note of two lines, and such
+  files have to keep their answers.
 
 ## Rules that must always hold
 1. On every day, and with no date, converting to another unit and back gives exactly the original
@@ -55,6 +55,7 @@
   as a bare `"` for an inch or a ditto would. A row may have several lines, if only one of them has
   the commas of a whole row, and no unit cell has both a comma and a line break.
 - An order's date is read and shown without the spaces around it. One with a time of day counts as no date.
+  A date cell with a line break and three or more commas has swallowed an order, and stops the run.
 - A loop follows the old module: a product's pair comes before a general one, and a pair with no
   opposite is reversed by dividing. A general loop isn't repeated for each product.
 - An old entry that the old module never finds, such as one under "kg" or "Flour", is in no loop.

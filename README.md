@@ -83,7 +83,8 @@ date, or the whole file is refused, and a fault that only some days have names o
     untangle: can't convert pallets to lb for flour: nothing defines "pallet" (no YYYY-MM-DD date)
 
 `orders` converts each order by its `date`, and shows that column if the file has it. A cell that
-isn't a day counts as no date. The old module's quantities don't depend on dates.
+isn't a day counts as no date, unless its quote marks have swallowed another order, which stops the
+run. The old module's quantities don't depend on dates.
 
 `compare` gives a pair a row for each run of days with the same exact factor, such as
 `wrong until 2024-02-29` and then `exact from 2024-03-01`, and none for days on which it doesn't

@@ -13,10 +13,15 @@ type UnitCell = Text
   where not (it.has(',') and it.has('\n')),
     "runs into the next row. For inches, write inch and not a quote mark"
 
+// Ditto marks do the same. A date may have a comma of its own, but not the three of an order.
+type DateCell = Text
+  where not (it.count(",") >= 3 and it.has('\n')),
+    "runs into the next row. Write the date out, and not a ditto mark"
+
 // The price is for one of the unit that the order was converted to.
 pub data Order {
   id: Text,
-  date: Text = "",  // As it was written, which needn't be a day.
+  date: DateCell = "",  // As it was written, which needn't be a day.
   product: Text = "",
   quantity: Fraction,
   source: UnitCell,

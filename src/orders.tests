@@ -245,3 +245,10 @@ test "a cell that isn't a day counts as no date, and leaves the old quantity alo
   expect dated_outcome(date)
     == :refused(number("50"), `nothing defines "sack" (no YYYY-MM-DD date)`)
 }
+
+test "dittos for a date can't swallow an order, even if a row is short of a cell" {
+  price = each("", ",1")
+  expect read(
+    "order,date,quantity,from,to,price\nA,\",5,kg,g{price}\nB,\",6,kg,g,1"
+  ) fails csv.RecordError { column: "date", line: 2, .. }
+}
