@@ -1,13 +1,16 @@
 # Notes
 
 ## Open questions
-- **Is a circle of lines idle?** `pallet = 40 sacks` beside `sack = 1/40 pallet` reaches no base unit
-  on a day when nothing else gives the sack. Neither needs a unit that's undefined, so we don't call
-  them idle, and the file is refused as any circle is. Leaving them out could hide a contradiction.
-- **Should a comma and a line break stop `orders` in any column?** They only do in a unit cell. In
-  the product or an extra column, two stray `"` marks still swallow an order if one of their rows is
-  also short of a cell. That's a gap in rule 5, but it reads just like a note of two lines, and such
-  files have to keep their answers.
+- **Should a shared pack bring the other product's density?** Packs "convert just as the other's do",
+  but rule 2 outranks that. So a shared drum of 200 l has no weight until the product has a density
+  of its own. If the other gives its drum both ways, as 200 l and as 183.2 kg, both lines are shared,
+  and the file is refused unless the product's own density agrees with them.
+- **Is a general unit a pack, if a product's line has it on the left?** We take "any unit, except
+  the each" as it stands. So `dozen = 684 g` is shared, and gives the size of a piece, as
+  `tray = 30 each` beside `tray = 1710 g` does. A product with another piece size is then refused.
+- **Should a line break with three or more commas stop `orders` in the order column too?** It
+  doesn't, so two stray `"` marks there still swallow an order if one of their rows is also short of
+  a cell. That's a gap in rule 5, like the one for extra columns under Limits in README.md.
 
 ## Rules that must always hold
 1. On every day, and with no date, converting to another unit and back gives exactly the original
@@ -20,6 +23,8 @@
 6. Every loop that's shown is a real chain of old conversions that fails to return to its start, and
    if the old table has such a chain, at least one is shown.
 7. No answer uses a line outside its dates. With no date, none uses a dated line.
+8. A shared pack is written once, and changing it there changes it for every product that shares it.
+9. In a file that's accepted, a `packs as` line changes no other product's answers.
 
 ## Other rules
 - A product adds to the general definitions and can't override them. So a pack whose size varies,
@@ -42,6 +47,13 @@
 - A fault that arises only on some days names the first day of the earliest stretch that has it, or
   the last if that stretch has no start. One that arises only with no date says so.
 - Of several lines that are always idle, the one that the others wait for is blamed.
+- The words `packs as` are matched as a name is. Once a bracket follows them, the line is never a
+  definition, and anything but a comment after the name, such as a date, makes it unreadable.
+- A shared line is idle, or not, by the units of the product that shares it. So a shared pallet of
+  sacks holds that product's own sacks on a day when the other has none. A shared line may be idle
+  on all the days that it's shared, since it's used where it's written.
+- A fault in a product's own lines is reported for that product, before any product that shares
+  them. If a shared line is blamed, the message names the product that shares it.
 - A unit is refused as too large if it has a power beyond 1,000, or needs a number of more than
   about 20,000 digits. Under a product, that also goes for what its density and piece size turn the
   unit into. Quantities have no limit, and may be zero or negative.
@@ -55,7 +67,8 @@
   as a bare `"` for an inch or a ditto would. A row may have several lines, if only one of them has
   the commas of a whole row, and no unit cell has both a comma and a line break.
 - An order's date is read and shown without the spaces around it. One with a time of day counts as no date.
-  A date cell with a line break and three or more commas has swallowed an order, and stops the run.
+- A date or product cell with a line break and three or more commas has swallowed an order, and
+  stops the run.
 - A loop follows the old module: a product's pair comes before a general one, and a pair with no
   opposite is reversed by dividing. A general loop isn't repeated for each product.
 - An old entry that the old module never finds, such as one under "kg" or "Flour", is in no loop.

@@ -100,6 +100,11 @@ each pair once, by its worst row.
   a weight, though the two don't contradict each other.
 - **A misspelled name isn't refused.** On a line's left it defines a new unit, which contradicts
   nothing. As the heading of an optional column, it's ignored like any extra column.
+- **A circle of lines isn't idle.** `pallet = 40 sacks` beside `sack = 1/40 pallet` is refused if
+  there's a day when nothing else gives either of them a size.
+- **An extra column can swallow an order.** Two stray `"` marks in a column that's ignored make one
+  cell of all that's between them. If one of their rows is also short of a cell, that can read just
+  like a note of two lines, and an order is left out with no warning.
 - **`loops` doesn't show every loop,** since a table can have exponentially many. It shows the
   shortest that each entry closes with the entries before it, if that doesn't return to its start.
   If none is shown, then no chain of any length fails.
@@ -149,7 +154,8 @@ other than 1, and that reducing a fraction leaves no remainder.
   abbreviation in the old module, and checks that `compare` lists every entry of its tables.
 - The old table's loops, against a search of every chain in small tables, for each product, and
   which entries the old module never looks up.
-- That no order is lost in reading a CSV, even with stray quote marks, but for the gap in NOTES.md.
+- That no order is lost in reading a CSV, even with stray quote marks, but for the gaps in an extra
+  column (see Limits) and in the order column (see NOTES.md).
 - Reading the files, the days and the command line, which heading a line is under, matching a name
   however it's typed, passing the right product, day and units to a conversion, and where
   "too large" begins.
