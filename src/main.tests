@@ -198,6 +198,26 @@ test "a unit cell that swallows the next order stops the run" with scenarios {
   })
 }
 
+test "so does a product cell" with scenarios {
+  with_tool(() => {
+    write_file("units.txt", "inch = 0.0254 m\n")
+    write_file(
+      "orders.csv",
+      """
+        order,product,quantity,from,to,price
+        A,rope,1,m,m,1
+        B,",5,m,m
+        C,",6,m,m,1
+        D,rope,7,m,m,1
+        """,
+    )
+    expect run_command("orders orders.csv") == stops(
+      2,
+      "orders.csv: product: runs into the next row. Write the product out, and not a ditto mark, on line 3",
+    )
+  })
+}
+
 const two_sacks = """
   pound = 0.45359237 kg
   [flour]

@@ -13,16 +13,22 @@ type UnitCell = Text
   where not (it.has(',') and it.has('\n')),
     "runs into the next row. For inches, write inch and not a quote mark"
 
-// Ditto marks do the same. A date may have a comma of its own, but not the three of an order.
+// Ditto marks do the same. A date or a product may have commas, but not the three of an order.
+fn has_swallowed_order(cell: Str) -> Bool { cell.count(",") >= 3 and cell.has('\n') }
+
 type DateCell = Text
-  where not (it.count(",") >= 3 and it.has('\n')),
+  where not has_swallowed_order(it),
     "runs into the next row. Write the date out, and not a ditto mark"
+
+type ProductCell = Text
+  where not has_swallowed_order(it),
+    "runs into the next row. Write the product out, and not a ditto mark"
 
 // The price is for one of the unit that the order was converted to.
 pub data Order {
   id: Text,
   date: DateCell = "",  // As it was written, which needn't be a day.
-  product: Text = "",
+  product: ProductCell = "",
   quantity: Fraction,
   source: UnitCell,
   target: UnitCell,

@@ -252,3 +252,20 @@ test "dittos for a date can't swallow an order, even if a row is short of a cell
     "order,date,quantity,from,to,price\nA,\",5,kg,g{price}\nB,\",6,kg,g,1"
   ) fails csv.RecordError { column: "date", line: 2, .. }
 }
+
+test "nor can dittos for a product" {
+  price = each("", ",1")
+  expect read(
+    "order,product,quantity,from,to,price\nA,\",5,kg,g{price}\nB,\",6,kg,g,1"
+  ) fails csv.RecordError { column: "product", line: 2, .. }
+}
+
+test "a product may have a line break, or three commas, but not both" {
+  header = "order,product,quantity,from,to"
+  product = each("oil, olive,\nvirgin", "nuts, raw, whole, shelled")
+  expect read("{header}\nA,\"{product}\",1,kg,g")[0].product == product
+  expect read("{header}\nA,\"nuts, raw,\nwhole, shelled\",1,kg,g") fails csv.RecordError {
+    column: "product",
+    ..,
+  }
+}
