@@ -7,6 +7,7 @@ import ./history { History, applies_on, has_dates, has_density_line, obeys, uses
 import ./kinds { kind_of }
 import ./measure
 import ./scope { Scope }
+import ./sharing
 import ./units { Unit }
 
 part rules
@@ -51,9 +52,10 @@ pub fn Catalog.of(definitions: Definitions) -> Catalog {
   }
 
   general = Scope.general(definitions.general)
-  var products = Map<Text, History>()
-  for name, own in definitions.products {
-    own_history = History.of(general, own)
+  sharing.require_sources(definitions)
+  var products = Map<Text, History>(), dated = Set<Text>()
+  for name, product in definitions.products {
+    own_history = History.of(general, product.lines)
     prove every day: Day? {
       every definition in definitions.general { own_history.on(day).holds(definition) }
     } by {
@@ -61,9 +63,10 @@ pub fn Catalog.of(definitions: Definitions) -> Catalog {
     }
 
     products[name] = own_history
+    if product.has_dated_heading { dated.add(name) }
   }
 
-  Catalog { general, products, dated: definitions.dated }
+  Catalog { general, products, dated }
 }
 
 pub spec fn Catalog.scope_named(self, name: Str, day: Day?) -> Scope {

@@ -384,7 +384,7 @@ fn reason_for(file: Str) -> refusal.Reason? {
 fn expect_proves_contradiction(chain: Chain, file: Str) {
   definitions = Definitions.read(file)
   used = chain.steps.map(step => step.link.definition).filter(each => each.line is not none)
-  expect ([List<Definition>()] + definitions.products.values()).any(
+  expect ([List<Definition>()] + definitions.products.map((_, product) => product.lines)).any(
     own => used.all(each => definitions.general.has(each) or own.has(each))
   )
 
@@ -481,7 +481,7 @@ test "whatever is accepted converts as each line says, and any contradiction is 
   catalog = Catalog.of(definitions)
   catalog.expect_holds(definitions.general, "")
   for product, own in definitions.products {
-    catalog.expect_holds(definitions.general + own, product)
+    catalog.expect_holds(definitions.general + own.lines, product)
   }
 }
 

@@ -38,14 +38,28 @@ pub fn Definition.needs(self) -> List<Text> {
   if @subject is :density { names + @left.unit.powers.keys() } else { names }
 }
 
-pub data Definitions {
-  general: List<Definition> = [],
-  products: Map<Text, List<Definition>> = Map(),
-  dated: Set<Text> = Set(),  // The products that have a dated heading, even with no lines under it.
+// A `packs as` line.
+pub data Share {
+  line: Int,
+  source: Text,   // The product whose packs are shared.
+  written: Text,  // Its name as this line has it.
+  days: Span?,    // These are from the line's heading.
 }
 
-// The lines that are under the product's headings, whatever their dates.
-pub spec fn Definitions.own(self, product: Str) -> [Definition] { @products.get(product) else [] }
+// All that's under a product's headings, whatever their dates.
+pub data Product {
+  lines: List<Definition> = [],
+  shares: List<Share> = [],
+  has_dated_heading: Bool = false,  // There needn't be any lines under it.
+}
+
+pub data Definitions { general: List<Definition> = [], products: Map<Text, Product> = Map() }
+
+// The definitions that are written under the product's headings.
+pub spec fn Definitions.own(self, product: Str) -> [Definition] {
+  found = @products.get(product) else return []
+  found.lines
+}
 
 pub table Mistake | message: Str {
   no_equals       | "expected a definition, as in: foot = 12 inch"
@@ -55,6 +69,8 @@ pub table Mistake | message: Str {
   bad_unit        | "expected a unit, as in lb, kg/l or m^3"
   compound_name   | "the left side has to be a single unit"
   general_density | "a density has to be under a product's heading"
+  bad_share       | "expected one product in brackets, as in: packs as [olive oil]"
+  general_share   | "a \"packs as\" line has to be under a product's heading"
 }
 
 pub data BadLine { line: Int, mistake: Mistake }
@@ -70,16 +86,24 @@ pub fn Definitions.read(text: Str) -> Definitions {
     if content.is_empty() { continue }
     if content.starts_with("[") {
       next = read_heading(whole_line) catch mistake { fail BadLine { line, mistake } }
-      _ = definitions.products.get_or_insert(next.product, [])
-      if next.days is not none { definitions.dated.add(next.product) }
+      edit product = definitions.products.get_or_insert(next.product, Product {})
+      if next.days is not none { product.has_dated_heading = true }
       heading = next
+      continue
+    }
+
+    if is_share(content) {
+      above = heading else fail BadLine { line, mistake: :general_share }
+      share = read_share(line, whole_line, above.days)
+        else fail BadLine { line, mistake: :bad_share }
+      definitions.products.get_or_insert(above.product, Product {}).shares.push(share)
       continue
     }
 
     definition = read_definition(line, content) catch mistake { fail BadLine { line, mistake } }
     if heading is some(above) {
       placed = Definition { ..definition, days: above.days }
-      definitions.products.get_or_insert(above.product, []).push(placed)
+      definitions.products.get_or_insert(above.product, Product {}).lines.push(placed)
     } else if definition.subject is :density {
       fail BadLine { line, mistake: :general_density }
     } else {
@@ -94,17 +118,40 @@ fn without_comment(line: Str) -> Str { line.cut('#').0.trim() }
 
 data Heading { product: Text, days: Span? }
 
-// A product's name may have a # in it, as in [screw #8].
-fn read_heading(line: Str) -> Heading {
-  (inside, some(after)) = line.trim().trim_prefix("[").cut(']') else fail Mistake.bad_heading
+// A product's name in brackets, and what's between that and any comment.
+data Bracketed { product: Text, written: Str, rest: Str }
+
+// The name may have a # in it, as in [screw #8].
+fn read_bracketed(line: Str) -> Bracketed? {
+  (inside, after) = (try line.cut('[').1).cut(']')
   product = units.plain_name(inside)
-  if product.is_empty() { fail Mistake.bad_heading }
-  rest = without_comment(after)
+  if product.is_empty() { return none }
+  Bracketed { product, written: inside.trim(), rest: without_comment(try after) }
+}
+
+fn read_heading(line: Str) -> Heading {
+  Bracketed { product, rest, .. } = read_bracketed(line) else fail Mistake.bad_heading
   match rest.words().first() {
     none => Heading { product, days: none }
     some("from" | "until") => Heading { product, days: Span.read(rest) else fail Mistake.bad_days }
     some(_) => fail Mistake.bad_heading
   }
+}
+
+// Whether it's meant as a `packs as` line. A unit may have those words, as in: packs as sold = 6 ea
+fn is_share(content: Str) -> Bool {
+  opens_share(content)
+    or (not content.has('=') and units.plain_name(content).words().list() is ["packs", "as", ..])
+}
+
+fn opens_share(text: Str) -> Bool {
+  text.cut('[') is (before, some(_)) and units.plain_name(before) == "packs as"
+}
+
+fn read_share(line: Int, text: Str, days: Span?) -> Share? {
+  if not opens_share(text) { return none }
+  Bracketed { product, written, rest } = try read_bracketed(text)
+  if rest.is_empty() { Share { line, source: product, written, days } } else { none }
 }
 
 fn read_definition(line: Int, text: Str) -> Definition {

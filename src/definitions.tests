@@ -11,7 +11,7 @@ test "a product's sections are joined" {
   definitions =
     Definitions.read("[Oil #2] # thin\nbtl = 3/4 l\n[flour]\n[oil #2]\ndensity = .9 kg/l")
   expect definitions.general.is_empty() and definitions.products.keys() == ["oil #2", "flour"]
-  expect equations(definitions.products.get("oil #2") else [])
+  expect equations(definitions.products.get("oil #2")?.lines else [])
     == ["line 2: 1 bottle = 0.75 litre", "line 5: 1 litre = 0.9 kilogram"]
 }
 
@@ -44,9 +44,10 @@ test "a heading's days go with each line under it" {
     [screw #8] until 2024-02-29
     """)
 
-  expect (definitions.products.get("flour") else []).map(line => line.days)
+  expect (definitions.products.get("flour")?.lines else []).map(line => line.days)
     == [Span.read("from 2024-03-01 until 2024-12-31"), none]
-  expect definitions.dated.keys() == ["flour", "screw #8"]
+  expect definitions.products.map((name, product) => (name, product.has_dated_heading))
+    == [("flour", true), ("oil", false), ("screw #8", true)]
 }
 
 test "nothing but its days and a comment may follow a heading" {
@@ -54,6 +55,44 @@ test "nothing but its days and a comment may follow a heading" {
     each("from 2023-02-29", "until", "from 2024-03-02 until 2024-03-01", "until 2024-03-01 ish")
   expect mistake_in("[flour] {rest}") == :bad_days
   expect mistake_in(each("[flour] 2024-03-01", "[] from 2024-03-01")) == :bad_heading
+}
+
+test "a packs as line names a product as a heading does, and has its heading's days" {
+  definitions = Definitions.read("""
+    [bolt]
+    packs as [ Screw  #8 ]  # not [nail]
+    # packs as [rivet]
+    [bolt] from 2024-03-01
+      Packs  As[m=8]
+    """)
+
+  expect definitions.products.keys() == ["bolt"]
+  expect definitions.products.values()[0].shares == [
+    Share { line: 2, source: "screw #8", written: "Screw  #8", days: none },
+    Share { line: 5, source: "m=8", written: "m=8", days: Span.read("from 2024-03-01") },
+  ]
+}
+
+test "a packs as line needs a heading above it, and just one name in brackets" {
+  expect mistake_in("packs as [oil]\n[oil]") == :general_share
+  rest = each(
+    "",
+    "oil",
+    "[oil",
+    "oil]",
+    "[ ]",
+    "# [oil]",
+    "for [oil]",
+    "[oil] [brine]",
+    "[oil] from 2024-03-01",
+    "[oil] case = 9 l",
+  )
+  expect Definitions.read("[p]\npacks as {rest}") fails BadLine { line: 2, mistake: :bad_share }
+}
+
+test "a unit's name may still begin with those words" {
+  expect equations(Definitions.read("packs as sold = 6 ea\npacks as = 2 ea  # [oil]").general)
+    == ["line 1: 1 packs as sold = 6 each", "line 2: 1 packs as = 2 each"]
 }
 
 test "a comment ends at a bare carriage return" {

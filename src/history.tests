@@ -2,7 +2,7 @@ import ./definitions { Definitions }
 
 // The text starts at line 2, under the product's heading.
 fn refusal_text(text: Str) -> Text {
-  lines = Definitions.read("[p]\n{text}").products.get("p") else []
+  lines = Definitions.read("[p]\n{text}").products.get("p")?.lines else []
   _ = History.of(Scope.general([]), lines) catch refusal { return refusal.text() }
   "accepted"
 }

@@ -2,7 +2,7 @@ import ./definitions { Definitions }
 
 // The lines that are left out, of a product that has these.
 fn idle_among(text: Str) -> List<Text> {
-  lines = Definitions.read("[p]\n{text}").products.get("p") else []
+  lines = Definitions.read("[p]\n{text}").products.get("p")?.lines else []
   missing = missing_units(Scope.general([]), lines)
   lines.filter(line => is_idle(line, missing)).map(line => line.text)
 }

@@ -11,6 +11,8 @@ import ./loops
 import ./old_table { OldTable }
 import ./orders
 import ./pairs { Pair }
+import ./refusal { Refusal }
+import ./sharing { BadShare }
 import ./units { Unit }
 
 // Converts units exactly, and finds the mistakes in the old table of factors.
@@ -60,7 +62,14 @@ fn load_catalog(file: cli.File?) -> Catalog {
     fail Failure.bad_input("{name}: line {e.line}: {e.mistake.message}")
   }
 
-  Catalog.of(written) catch refusal { fail Failure.refused("{name}: {refusal.text()}") }
+  Catalog.of(written) catch e {
+    reason = match e {
+      Refusal(refusal) => refusal.text()
+      BadShare(bad) => bad.text()
+    }
+
+    fail Failure.refused("{name}: {reason}")
+  }
 }
 
 fn convert(catalog: Catalog, quantity: Fraction, from: Str, to: Str, options: Convert) -> Text {

@@ -485,3 +485,41 @@ test "compare shows when each old factor went stale" with scenarios {
       """
   })
 }
+
+const flour_packs = """
+  pound = 0.45359237 kg
+  [flour]
+  pallet = 40 sacks
+  [flour] until 2024-02-29
+  sack = 50 lb
+  [flour] from 2024-03-01
+  sack = 25 kg
+  """
+
+test "a product that can't be shared from is refused, with the line and the name" with scenarios {
+  with_tool(() => {
+    write_file("units.txt", "{flour_packs}\n[rye]\npacks as [flower]\n")
+    expect run_command("check") == stops(
+      1,
+      "units.txt: line 9: [rye] can't share the packs of [flower]: no heading has that name",
+    )
+    write_file("units.txt", "{flour_packs}\n[rye]\npacks as [flour]\n[spelt]\npacks as [rye]\n")
+    expect run_command("check") == stops(
+      1,
+      `units.txt: line 11: [spelt] can't share the packs of [rye]: that product has a "packs as" line of its own`,
+    )
+  })
+}
+
+test "a packs as line that can't be read exits with 2" with scenarios {
+  with_tool(() => {
+    write_file("units.txt", "{flour_packs}\n[rye]\npacks as flour\n")
+    expect run_command("check") == stops(
+      2,
+      "units.txt: line 9: expected one product in brackets, as in: packs as [olive oil]",
+    )
+    write_file("units.txt", "packs as [flour]\n{flour_packs}")
+    expect run_command("check")
+      == stops(2, `units.txt: line 1: a "packs as" line has to be under a product's heading`)
+  })
+}
