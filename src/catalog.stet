@@ -54,8 +54,12 @@ pub fn Catalog.of(definitions: Definitions) -> Catalog {
   general = Scope.general(definitions.general)
   sharing.require_sources(definitions)
   var products = Map<Text, History>(), dated = Set<Text>()
-  for name, product in definitions.products {
-    own_history = History.of(general, product.lines)
+
+  // Those that share come last, so that a fault in a shared line is found where it's written.
+  for name in definitions.products.keys()
+      .sorted_by(each => definitions.product(each).shares.size > 0) {
+    product = definitions.product(name)
+    own_history = History.of(general, sharing.all_lines(definitions, name, product))
     prove every day: Day? {
       every definition in definitions.general { own_history.on(day).holds(definition) }
     } by {
@@ -63,7 +67,7 @@ pub fn Catalog.of(definitions: Definitions) -> Catalog {
     }
 
     products[name] = own_history
-    if product.has_dated_heading { dated.add(name) }
+    if sharing.is_dated(definitions, product) { dated.add(name) }
   }
 
   Catalog { general, products, dated }

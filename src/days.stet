@@ -22,6 +22,11 @@ pub data Span { first: Day = earliest, last: Day = latest } where first <= last
 
 pub fn Span.has(self, day: Day) -> Bool { @first <= day <= @last }
 
+pub fn Span.overlap(self, other: Span) -> Span? {
+  (first, last) = (max(@first, other.first), min(@last, other.last))
+  if first <= last { Span { first, last } } else { none }
+}
+
 // A day of it to name in a message: one that the file gave, or the one next to that.
 pub fn Span.sample(self) -> Day {
   claim @has(result)

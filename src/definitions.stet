@@ -12,7 +12,8 @@ pub data Definition {
   subject: Subject,
   left: Amount,
   right: Amount,
-  days: Span? = none,  // These are from its heading.
+  days: Span? = none,       // These are from its heading, and from that of any line that shares it.
+  shared_by: Text? = none,  // The product that has it by a `packs as` line.
 }
 
 // With no date, no dated line is in force, even one that covers every day.
@@ -54,6 +55,10 @@ pub data Product {
 }
 
 pub data Definitions { general: List<Definition> = [], products: Map<Text, Product> = Map() }
+
+pub fn Definitions.product(self, name: Str) -> read Product {
+  @products.get(name) else panic("it has a heading")
+}
 
 // The definitions that are written under the product's headings.
 pub spec fn Definitions.own(self, product: Str) -> [Definition] {

@@ -43,7 +43,8 @@ data Wait { line: Definition, day: Day, lacked: List<Text> }
 // Refuses a line that's always idle. `samples` has a day for each set of lines that's ever in
 // force. Having no date can't help a line, since every day has the undated lines too.
 pub fn require_each_used(general: Scope, lines: [Definition], samples: [Day]) {
-  var is_used = List.filled(lines.size, false), waits = Map<Int, Wait>()
+  // A shared line is used where it's written, even if that's on none of the days that are shared.
+  var is_used = lines.map(line => line.shared_by is not none), waits = Map<Int, Wait>()
   for day in samples {
     missing = missing_units(general, in_force(lines, day))
     for at, line in lines {

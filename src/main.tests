@@ -523,3 +523,133 @@ test "a packs as line that can't be read exits with 2" with scenarios {
       == stops(2, `units.txt: line 1: a "packs as" line has to be under a product's heading`)
   })
 }
+
+const two_oils = """
+  1000 ml = 1 l
+  [olive oil]
+  density = 0.916 kg/l
+  bottle = 750 ml
+  case = 12 bottles
+  drum = 200 l
+  [sunflower oil]
+  packs as [olive oil]
+  """
+
+test "a product converts by the packs that it shares, as they're written now" with scenarios {
+  with_tool(() => {
+    cases = "convert 2 cases l --product 'sunflower oil'"
+    write_file("units.txt", two_oils)
+    expect run_command(cases) == prints("2 case = 18 litre")
+    write_file("units.txt", two_oils.replace("750 ml", "500 ml"))
+    expect run_command(cases) == prints("2 case = 12 litre")
+  })
+}
+
+test "a product may share from several below it, and build on their packs" with scenarios {
+  with_tool(() => {
+    write_file(
+      "units.txt",
+      """
+        1000 ml = 1 l
+        [vinegar]
+        pallet = 50 cases
+        packs as [Olive  Oil]  # the same bottler
+        packs as [brine]
+        [olive oil]
+        bottle = 750 ml
+        case = 12 bottles
+        [brine]
+        tub = 20 l
+        """,
+    )
+    expect run_command("convert 2 pallets tub --product vinegar") == prints("2 pallet = 45 tub")
+  })
+}
+
+test "a shared pack holds the product's own pieces" with scenarios {
+  with_tool(() => {
+    write_file(
+      "units.txt",
+      """
+        1000 g = 1 kg
+        [eggs]
+        each = 57 g
+        tray = 30 each
+        case = 12 trays
+        [duck eggs]
+        packs as [eggs]
+        each = 70 g
+        """,
+    )
+    expect run_command("convert 1 case kg --product 'duck eggs'")
+      == prints("1 case = 25.2 kilogram")
+  })
+}
+
+test "a shared pack can't be overridden, and the loop has each line where it's written"
+    with scenarios {
+  with_tool(() => {
+    write_file("units.txt", "{two_oils}\ncase = 10 l\n")
+    expect run_command("check") == stops(1, """
+      units.txt: line 9: these definitions contradict each other
+          1 case
+        = 10 litre          line 9: case = 10 l
+        = 10000 millilitre  line 1: 1000 ml = 1 l
+        = 40/3 bottle       line 4: bottle = 750 ml
+        = 10/9 case         line 5: case = 12 bottles
+      """)
+  })
+}
+
+test "an order is judged by the packs that are shared on its day" with scenarios {
+  with_tool(() => {
+    write_file(
+      "units.txt",
+      """
+        {flour_packs}
+        [rye]
+        packs as [flour]
+        [spelt] until 2024-05-31
+        sack = 20 kg
+        [spelt] from 2024-06-01
+        packs as [flour]
+        """,
+    )
+    write_file(
+      "orders.csv",
+      """
+        order,date,product,quantity,from,to
+        A,2024-02-29,flour,2,sacks,lb
+        B,2024-02-29,rye,2,pallets,lb
+        C,2024-03-01,rye,2,pallets,kg
+        D,,rye,2,sacks,kg
+        E,2024-05-31,spelt,2,sacks,kg
+        F,2024-06-01,spelt,2,sacks,kg
+        G,2024-05-31,spelt,2,pallets,kg
+        """,
+    )
+    result = run_command("orders orders.csv")
+    expect result.exit_code == 1
+    expect result.stdout == """
+      order  date        product  ordered    to  old   new  overcharge  verdict
+      A      2024-02-29  flour    2 sacks    lb  100   100              exact
+      B      2024-02-29  rye      2 pallets  lb       4000              not compared: the old module has no factor
+      C      2024-03-01  rye      2 pallets  kg       2000              not compared: the old module has no factor
+      D                  rye      2 sacks    kg                         refused: nothing defines "sack" (no YYYY-MM-DD date)
+      E      2024-05-31  spelt    2 sacks    kg         40              not compared: the old module has no factor
+      F      2024-06-01  spelt    2 sacks    kg         50              not compared: the old module has no factor
+      G      2024-05-31  spelt    2 pallets  kg                         refused: nothing defines "pallet" (on 2024-05-31)
+
+      7 orders: 0 wrong, 0 rounding, 1 exact, 2 refused, 4 not compared
+
+      """
+  })
+}
+
+test "compare treats shared packs as it does a product's own" with scenarios {
+  with_tool(() => {
+    write_file("own", changing_packs)
+    write_file("shared", "{changing_packs.replace("[flour]", "[rye]")}\n[flour]\npacks as [rye]")
+    expect run_command("compare --units shared") == run_command("compare --units own")
+  })
+}

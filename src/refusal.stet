@@ -32,7 +32,13 @@ pub fn Refusal.text(self) -> Text {
   }
 
   note = if @occasion is :on(day) { days.note(day) } else { "" }
-  "{@definition.place()}: {problem}{note}\n{@reason.evidence()}".trim_end()
+  sharer = if @definition.shared_by is some(name) {
+    ", where [{name}] shares this line"
+  } else {
+    ""
+  }
+
+  "{@definition.place()}: {problem}{note}{sharer}\n{@reason.evidence()}".trim_end()
 }
 
 fn Reason.evidence(self) -> Text {
