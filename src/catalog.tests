@@ -544,16 +544,15 @@ const occasions: [Int?; 7] = [none, 0, 1, 2, 3, 4, 5]
 
 fn day_at(at: Int?) -> Day? { Day.read(calendar[try at]) }
 
-fn Catalog.answer(self, source: Str, target: Str, day: Day?) -> Text {
-  @convert(number("1"), source, target, "p", day).exact() catch obstacle { obstacle.text() }
+fn Catalog.answer(self, source: Str, target: Str, product: Str, day: Day?) -> Text {
+  @convert(number("1"), source, target, product, day).exact() catch obstacle { obstacle.text() }
 }
 
-fn expect_same_answers(catalog: Catalog, stints: [Stint]) {
-  for at in occasions {
-    model = Catalog.of(Definitions.read(file_on(stints, at)))
-    for source in ["sack", "pallet", "load", "l", "ea"] {
-      expect catalog.answer(source, "kg", day_at(at)) == model.answer(source, "kg", none)
-    }
+fn expect_answers_on(catalog: Catalog, product: Str, stints: [Stint], at: Int?) {
+  model = Catalog.of(Definitions.read(file_on(stints, at)))
+  for source in ["sack", "pallet", "load", "l", "ea"] {
+    expect catalog.answer(source, "kg", product, day_at(at))
+      == model.answer(source, "kg", "p", none)
   }
 }
 
@@ -581,7 +580,7 @@ fn expect_as_modeled(stints: [Stint]) -> Bool {
   }
 
   expect is_all_used and occasions.all(at => reason_for(file_on(stints, at)) is none)
-  expect_same_answers(catalog, stints)
+  for at in occasions { expect_answers_on(catalog, "p", stints, at) }
   true
 }
 
@@ -593,5 +592,50 @@ test "each day is checked and converted as a file of just that day's lines would
   for at, stint in drawn {
     _ = expect_as_modeled(drawn[at..].first_items(2) + kept)
     if expect_as_modeled(kept + [stint]) { kept.push(stint) }
+  }
+}
+
+// The product shares from another, named q, under headings with these stints' days.
+data Sharer { own: List<Stint> = [], others: List<Stint> = [], headings: [Stint; 2] }
+
+fn Sharer.file(self) -> Text {
+  shares = @headings.map(stint => dated_file([stint]).replace(stint.term.text, "packs as [q]"))
+  "{shares.join("")}{dated_file(@own)}[q]\n{dated_file(@others).replace("[p]", "[q]")}"
+}
+
+// What someone would write for that day, who copied the other's packs by hand.
+fn Sharer.copied_on(self, at: Int?) -> List<Stint> {
+  if not @headings.any(stint => stint.covers(at)) { return @own }
+  @own + @others.filter(stint => stint.term.defines is not "" | "ea")
+}
+
+// Returns whether the file was accepted.
+fn Sharer.expect_as_modeled(self) -> Bool {
+  is_good = reason_for(dated_file(@others)) is none
+    and @own.all(stint => occasions.any(at => working_on(@copied_on(at), at).has(stint)))
+    and occasions.all(at => reason_for(file_on(@copied_on(at), at)) is none)
+  catalog = Catalog.of(Definitions.read(@file())) catch Refusal(_) {
+    expect not is_good
+    return false
+  }
+
+  expect is_good
+  for at in occasions {
+    expect_answers_on(catalog, "p", @copied_on(at), at)
+    expect_answers_on(catalog, "q", @others, at)
+  }
+
+  true
+}
+
+test "sharing packs is like copying each day's lines, and leaves the other product alone" (
+  headings: [Stint; 2],
+  drawn: [(Stint, Bool); 10],
+) {
+  var kept = Sharer { headings }
+  for (stint, is_own) in drawn {
+    var next = copy kept
+    if is_own { next.own.push(stint) } else { next.others.push(stint) }
+    if next.expect_as_modeled() { kept = next }
   }
 }

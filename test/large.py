@@ -68,6 +68,28 @@ def check_dated_orders():
             assert line.endswith(f'nothing defines "pallet" (on {day(product, offset)})'), line
 
 
+def check_shared_packs():
+    # Every product shares the same ten sacks, of 100 days each, from a day of its own.
+    def day(offset):
+        return date(2020, 1, 1) + timedelta(offset)
+
+    sections = [f"[p{n}] from {day(n % 1000)}\npacks as [flour]\n" for n in range(PRODUCTS)]
+    sections += [
+        f"[flour] from {day(100 * k)} until {day(100 * k + 99)}\nsack = {k + 1} kg\n"
+        for k in range(10)
+    ]
+    Path("units.txt").write_text("".join(sections) + "[flour]\npallet = 40 sacks\n")
+    rows = (f"A,{day(n % 997)},p{n},1,pallet,kg\n" for n in range(PRODUCTS))
+    Path("orders.csv").write_text("order,date,product,quantity,from,to\n" + "".join(rows))
+
+    lines = run("orders", "orders.csv", exit_code=1).stdout.splitlines()[1:-2]
+    for line, n in zip(lines, range(PRODUCTS), strict=True):
+        if n % 997 >= n % 1000:
+            assert line.split()[6] == str(40 * (n % 997 // 100 + 1)), line
+        else:
+            assert line.endswith(f'nothing defines "pallet" (on {day(n % 997)})'), line
+
+
 def check_long_loop():
     # Each unit comes before the one that it needs.
     links = (f"u{n} = {n + 1}/{n} u{n - 1}\n" for n in range(CHAIN, 0, -1))
@@ -83,4 +105,5 @@ def check_long_loop():
 
 check_many_orders()
 check_dated_orders()
+check_shared_packs()
 check_long_loop()
