@@ -3,11 +3,11 @@ import ./days { Day, Span }
 import ./definitions { Definition, Definitions }
 import ./exact { Powers }
 import ./fraction { Fraction }
-import ./history { History, applies_on, has_dates, has_density_line, obeys, uses_only }
+import ./history { History, has_dates, has_density_line, obeys, uses_only }
 import ./kinds { kind_of }
 import ./measure
 import ./scope { Scope }
-import ./sharing
+import ./sharing { has_line, lines_of }
 import ./units { Unit }
 
 part rules
@@ -24,17 +24,17 @@ pub fn Catalog.of(definitions: Definitions) -> Catalog {
     }
   }
 
-  // A product's definition holds for that product while it's in force, unless it's idle.
+  // A product's own or shared line holds for that product while it's in force, unless it's idle.
   claim if succeeds {
     every name: Text, day: Day? {
-      obeys(result.scope_named(name, day), definitions.own(name), day)
+      obeys(result.scope_named(name, day), lines_of(definitions, name), day)
     }
   }
 
-  // No line is used outside its dates, or for another product.
+  // No line is used outside its dates, or for another product that doesn't share it.
   claim if succeeds {
     every name: Text, day: Day? {
-      uses_only(result.scope_named(name, day), definitions.own(name), day)
+      uses_only(result.scope_named(name, day), lines_of(definitions, name), day)
     }
   }
 
@@ -51,15 +51,29 @@ pub fn Catalog.of(definitions: Definitions) -> Catalog {
     }
   }
 
+  // A product's units are worked out from the general lines and its lines, and from nothing else.
+  claim if succeeds {
+    (Scope.general(definitions.general) returns made and identical(made, result.general))
+      and (every name: Text { result.products.has(name) == definitions.products.has(name) })
+      and every name, own in result.products {
+        is_history_of(own, result.general, definitions, name)
+      }
+  }
+
   general = Scope.general(definitions.general)
   sharing.require_sources(definitions)
+  names = sharing.sharers_last(definitions)
   var products = Map<Text, History>(), dated = Set<Text>()
+  for at, name in names {
+    invariant every each: Text { products.has(each) == names[..at].has(each) }
+    invariant every done, own in products { is_history_of(own, general, definitions, done) }
+    invariant every done, own in products {
+      every day: Day? {
+        history.suits(own.on(day), general, lines_of(definitions, done), day)
+      }
+    }
 
-  // Those that share come last, so that a fault in a shared line is found where it's written.
-  for name in definitions.products.keys()
-      .sorted_by(each => definitions.product(each).shares.size > 0) {
-    product = definitions.product(name)
-    own_history = History.of(general, sharing.all_lines(definitions, name, product))
+    own_history = History.of(general, sharing.all_lines(definitions, name))
     prove every day: Day? {
       every definition in definitions.general { own_history.on(day).holds(definition) }
     } by {
@@ -67,10 +81,30 @@ pub fn Catalog.of(definitions: Definitions) -> Catalog {
     }
 
     products[name] = own_history
-    if sharing.is_dated(definitions, product) { dated.add(name) }
+    if sharing.is_dated(definitions, name) { dated.add(name) }
+  }
+
+  prove every name: Text, day: Day? {
+    not has_density_line(lines_of(definitions, name), day)
+      or has_density_line(definitions.own(name), day)
+  } by {
+    sharing.shares_no_density(definitions, name, day)
   }
 
   Catalog { general, products, dated }
+}
+
+pub spec fn is_history_of(
+  own: History,
+  general: Scope,
+  definitions: Definitions,
+  name: Str,
+) -> Bool {
+  general.is_general()
+    and general.keeps_kinds()
+    and sharing.all_lines(definitions, name) returns _
+    and History.of(general, sharing.all_lines(definitions, name)) returns made
+    and identical(made, own)
 }
 
 pub spec fn Catalog.scope_named(self, name: Str, day: Day?) -> Scope {

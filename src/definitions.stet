@@ -66,6 +66,11 @@ pub spec fn Definitions.own(self, product: Str) -> [Definition] {
   found.lines
 }
 
+pub spec fn Definitions.shares_of(self, product: Str) -> [Share] {
+  found = @products.get(product) else return []
+  found.shares
+}
+
 pub table Mistake | message: Str {
   no_equals       | "expected a definition, as in: foot = 12 inch"
   bad_heading     | "expected a product, as in: [olive oil]"

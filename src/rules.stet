@@ -24,6 +24,7 @@ pub fn converts_back(
 
 // While a definition is in force, its left side never converts to anything but its right side. It's
 // only refused for its size, or because it's a dated product's and has a unit that's unknown then.
+// That goes for each product that shares it too.
 pub fn converts_as_defined(
   definitions: Definitions,
   definition: Definition,
@@ -36,10 +37,10 @@ pub fn converts_as_defined(
   name = units.plain_name(product)
   Definition { left, right, .. } = definition
   spec is_general = definitions.general.any(each => identical(each, definition))
-  spec is_own = definitions.own(name).any(each => identical(each, definition))
-  spec applies = is_general or (is_own and applies_on(definition, day))
+  spec applies = is_general or has_line(definitions, name, definition, day)
+  proof sharing.has_just_its_lines(definitions, name, definition, day)
   spec is_idle = not is_general
-    and has_dates(definitions.own(name))
+    and has_dates(lines_of(definitions, name))
     and catalog.scope_named(name, day).lacks_unit_of(definition)
   converted = catalog.convert_units(left.number, left.unit, right.unit, product, day) catch e {
     return proof_only(not applies or is_idle or e is measure.TooLarge(_))
@@ -110,4 +111,31 @@ pub fn keeps_dimensions(
         or (from.powers.count != to.powers.count and not from.powers.is_alike_in_bulk(to.powers))
         or from.powers == to.powers)
   )
+}
+
+// Two accepted files that differ only in one product's `packs as` lines give the same answers for
+// any other product.
+pub fn leaves_others_alone(
+  before: Definitions,
+  sharer: Str,
+  shares: List<definitions.Share>,
+  quantity: Fraction,
+  source: Unit,
+  target: Unit,
+  product: Str,
+  day: Day?,
+) -> ProofOnly<Bool> {
+  claim succeeds and result
+
+  name = units.plain_name(product)
+  if name == sharer { return proof_only(true) }
+  var after = copy before
+  if edit after.products.get(sharer) is some(changed) { changed.shares = shares }
+  (first, second) = (Catalog.of(before), Catalog.of(after)) catch _ { return proof_only(true) }
+  prove every other: Text { identical(before.own(other), after.own(other)) }
+  prove identical(lines_of(before, name), lines_of(after, name))
+  prove identical(first.scope_named(name, day), second.scope_named(name, day))
+  was: Fraction? = first.convert_units(quantity, source, target, product, day) catch _ { none }
+  now: Fraction? = second.convert_units(quantity, source, target, product, day) catch _ { none }
+  proof_only(was == now)
 }

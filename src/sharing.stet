@@ -1,6 +1,9 @@
 // The packs that a product has by its `packs as` lines.
-import ./days { Span }
-import ./definitions { Definition, Definitions, Product, Share }
+import ./days { Day, Span }
+import ./definitions { Definition, Definitions, Share }
+import ./history { applies_on }
+
+part sharing_terms
 
 pub table Fault | message: Str {
   no_heading    | "no heading has that name"
@@ -30,21 +33,27 @@ fn fault_in(definitions: Definitions, name: Str, share: Share) -> Fault? {
   if source.shares.is_empty() { none } else { :shares_too }
 }
 
-pub fn is_dated(definitions: Definitions, product: Product) -> Bool {
+// The order to check the products in, so that a fault in a shared line is found where it's written.
+pub fn sharers_last(definitions: Definitions) -> List<Text> {
+  claim every name: Text { result.has(name) == definitions.products.has(name) }
+
+  definitions.products.keys().sorted_by(name => not definitions.product(name).shares.is_empty())
+}
+
+pub fn is_dated(definitions: Definitions, name: Str) -> Bool {
+  product = definitions.product(name)
   product.has_dated_heading
     or product.shares.any(share => definitions.product(share.source).has_dated_heading)
 }
 
 // The shared lines come first, so that a line of the product's own is the likelier to be blamed.
-pub fn all_lines(definitions: Definitions, name: Str, product: Product) -> List<Definition> {
-  var lines = List<Definition>()
-  for share in product.shares {
-    lines.append(
-      definitions.product(share.source).lines.filter_map(line => as_shared(line, share, name))
-    )
-  }
+pub fn all_lines(definitions: Definitions, name: Str) -> List<Definition> {
+  claim identical(result, lines_of(definitions, name))
 
-  lines + product.lines
+  product = definitions.product(name)
+  product.shares.flat_map(share => {
+    definitions.product(share.source).lines.filter_map(line => as_shared(line, share, name))
+  }) + product.lines
 }
 
 // It's none for a line that defines no pack, or that has none of the share's days.
