@@ -31,7 +31,8 @@ Three reports show the damage:
 An error of up to 0.1% is marked `rounding` and a larger one `wrong`, which `--tolerance PERCENT`
 changes. Orders are a CSV with the columns order, quantity, from and to, and optionally date, product
 and price, in any case. Other columns are ignored. A price is for one of the `to` unit, and the
-report adds up what the old factors cost.
+report adds up what the old factors cost. A date or product cell with a line break and three or more
+commas has swallowed an order, and stops the run.
 
 The exit code is 1 if something is refused, wrong or can't be compared, 2 for a bad command line or
 a file that can't be read, and 3 if output was lost. A closed pipe, as with `| head`, ends the run
@@ -91,6 +92,26 @@ run. The old module's quantities don't depend on dates.
 convert. One that never converts is refused as with no date. The last line and the exit code count
 each pair once, by its worst row.
 
+## Shared packs
+A `packs as` line gives a product all the packs of another, which may stand anywhere in the file. A
+pack is any unit, except the each, that the other product's own lines define.
+
+    [sunflower oil]
+    packs as [olive oil]      # the same bottles, cases and drums
+    density = 0.92 kg/l
+    pallet = 50 cases
+
+The other's `density` and `each` lines aren't shared. So a drum of 200 l weighs what this product's
+own density says, and doesn't convert to weight without one.
+
+A product may have several such lines, and lines of its own. Nothing overrides anything, so they all
+have to agree, and a loop gives each line's number where it's written. Shared packs keep their dates,
+and under a dated heading they're shared only on its days. A product that shares from a dated product
+counts as dated.
+
+The file is refused (exit 1) if the named product has no heading, is the product itself, or has a
+`packs as` line of its own. Before any heading, or without its brackets, the line can't be read (exit 2).
+
 ## Limits
 - **A pack doesn't give a density.** `drum = 200 l` beside `drum = 183.2 kg` is refused until the
   product has a `density` line, and then all three have to agree.
@@ -115,7 +136,7 @@ each pair once, by its worst row.
 ## What's proved, and what isn't
 **Proved,** for any file of definitions that's accepted, any product, any quantity, and any day or
 none. The proofs start once the file's lines, the day and the two units have been read, and end
-before display rounding. src/rules.stet states the first three.
+before display rounding. src/rules.stet states the first four.
 - Whatever converts from one unit to another converts back, to exactly the original quantity.
 - The old module's weights and volumes never convert to each other unless that product has a
   density line of its own in force. Without one, any two units that count pieces alike only convert
@@ -123,10 +144,13 @@ before display rounding. src/rules.stet states the first three.
   for a density, so l*each never becomes kg.
 - Each definition's left side converts to exactly its right side, unless it's refused as too large.
   A general one does for every product, and a product's, such as its density, for that product
-  while it's in force. A product with dated lines is let off for a line that has an unknown unit
-  that day, as an idle one does.
-- A product's units, density and piece size are worked out from none of its lines but those in
-  force that day. With no date, no dated line is used.
+  while it's in force. A pack's line also does for each product that shares it, on the days that it's
+  shared. A product with dated lines, its own or shared, is let off for a line that has an unknown
+  unit that day, as an idle one does.
+- Adding, changing or removing a product's `packs as` lines changes neither what converts for any
+  other product, nor to what, so long as the file is still accepted.
+- A product's units, density and piece size are worked out from no product's lines but its own that
+  are in force that day, and the packs that it shares that day. With no date, no dated line is used.
 - Every answer is exactly the same amount, by the named product's units, density and piece size
   that day. Known units of one kind are only ever refused as too large.
 
@@ -150,6 +174,8 @@ other than 1, and that reducing a fraction leaves no remainder.
 - That just the idle lines are left out, that one that's always idle is refused, and that a fault and
   its loop belong to the day that's named. These and `compare`'s runs are tested against models that
   take one day at a time.
+- Which `packs as` lines are refused, which products count as dated, and that a file with shared
+  packs is accepted just when it should be. That's tested against copying each day's lines.
 - Abbreviations, and the list of which old unit has which kind. A script tries every unit and every
   abbreviation in the old module, and checks that `compare` lists every entry of its tables.
 - The old table's loops, against a search of every chain in small tables, for each product, and
