@@ -138,26 +138,28 @@ The file is refused (exit 1) if the named product has no heading, is the product
 none. The proofs start once the file's lines, the day and the two units have been read, and end
 before display rounding. src/rules.stet states the first four.
 - Whatever converts from one unit to another converts back, to exactly the original quantity.
-- The old module's weights and volumes never convert to each other unless that product has a
-  density line of its own in force. Without one, any two units that count pieces alike only convert
-  if they're made of the same base units, so kg/h never becomes l/h. Nor can a piece size stand in
-  for a density, so l*each never becomes kg.
-- Each definition's left side converts to exactly its right side, unless it's refused as too large.
-  A general one does for every product, and a product's, such as its density, for that product
-  while it's in force. A pack's line also does for each product that shares it, on the days that it's
-  shared. A product with dated lines, its own or shared, is let off for a line that has an unknown
-  unit that day, as an idle one does.
-- Adding, changing or removing a product's `packs as` lines changes neither what converts for any
-  other product, nor to what, so long as the file is still accepted.
-- A product's units, density and piece size are worked out from no product's lines but its own that
-  are in force that day, and the packs that it shares that day. With no date, no dated line is used.
+- Weight never converts to volume, or volume to weight, unless the product has a density line of its
+  own in force. That goes for compound units too, such as kg/h and l/h, and a piece size can't stand
+  in for a density. The old module's weights and volumes keep their kind, but a pack or a new name
+  is whatever its line makes it: after `cup = 120 g`, a cup is a weight.
+- Each line that's in force holds: its left side converts to exactly its right side. A general line
+  holds for every product, a product's line for that product, and a pack's line for its sharers too.
+  For a dated product, this leaves out any line with a unit that's unknown that day. That only idle
+  lines are like that is tested, and not proved.
+- Adding, changing or removing a product's `packs as` lines changes no other product's conversions,
+  so long as the file is still accepted.
+- A product's conversions use only the general lines, its own lines that are in force that day, and
+  the packs that it shares that day. With no date, no dated line is used.
 - Every answer is exactly the same amount, by the named product's units, density and piece size
-  that day. Known units of one kind are only ever refused as too large.
+  that day. Two known units of one kind always convert.
 
-**Proved of the reports:** `compare` and `orders` make at least one row that names each entry that
-the Python listed, or one for each order that was read, in order. The whole report is then printed,
-or the exit code is 3, or 141 for a closed pipe. The proof doesn't cover a row's numbers, verdict or
-run of days, or how the rows are laid out as lines.
+A unit may still be refused as too large (see NOTES.md). And a shared pack keeps its line, but it
+needn't keep all its conversions: a case that's given in kilograms and a tray that's given in
+pieces convert to each other by the sharer's own piece size, or not at all.
+
+**Proved of the reports:** `compare` has at least one row for each old pair that the Python lists,
+and `orders` has one for each order that was read, in order. The whole report is printed, or else the
+exit code is 3, or 141 for a closed pipe. A row's numbers, verdict, days and layout are only tested.
 
 The proofs say nothing of a run that panics or runs out of memory, and they trust Stet's libraries.
 
