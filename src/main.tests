@@ -218,6 +218,38 @@ test "so does a product cell" with scenarios {
   })
 }
 
+// Runs `orders` on a file that has these lines.
+fn run_orders(lines: [Str]) -> CommandResult {
+  write_file("orders.csv", "{lines.join("\n")}\n")
+  run_command("orders orders.csv")
+}
+
+const tons = "pound = 0.45359237 kg\nton = 2000 lb\n1000 g = 1 kg\n"
+
+test "so does an order cell, though it may have commas on one line" with scenarios {
+  with_tool(() => {
+    write_file("units.txt", tons)
+    expect run_orders(["order,product,quantity,from,to", `"PO-1, items 1, 2, 3",salt,6,kg,g`])
+      == prints("""
+        order                product  ordered  to   old   new  overcharge  verdict
+        PO-1, items 1, 2, 3  salt     6 kg     g   6000  6000              exact
+
+        1 order: 0 wrong, 0 rounding, 1 exact, 0 refused, 0 not compared
+        """)
+
+    expect run_orders([
+      "order,product,quantity,from,to,price",
+      "PO-1,salt,1,kg,g,1",
+      `",salt,5,tn,kg`,
+      `",salt,6,kg,g,1`,
+    ])
+      == stops(
+        2,
+        "orders.csv: order: runs into the next row. Write the order out, and not a ditto mark, on line 3",
+      )
+  })
+}
+
 const two_sacks = """
   pound = 0.45359237 kg
   [flour]
