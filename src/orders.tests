@@ -171,6 +171,28 @@ test "a file is refused, or else each line that was typed is an order" (
   expect orders.size == 3
 }
 
+const our_headings: List<Text> = ["order", "date", "product", "quantity", "from", "to", "price"]
+
+// An order has at least four cells.
+type CellCount = Int where 4 <= it <= 7
+
+test "dittos in any of our columns lose no order, even among rows that are short of cells" (
+  sizes: [CellCount; 2],
+  seed: u64,
+) {
+  var header = copy our_headings, rng = random.new(seed)
+  rng.shuffle(edit header)
+  for column in 0..7 {
+    for last in 1..=2 {
+      var rows = [sizes[0], sizes[1], 7].map(size => List<Text>.filled(size, "1"))
+      rows[0][min(column, sizes[0] - 1)] = `"`
+      if edit rows[last].get(column) is some(cell) { cell = `"` }
+      orders = read(([header] + rows).map(row => row.join(",")).join("\n")) catch _ { continue }
+      expect orders.size == 3
+    }
+  }
+}
+
 test "a note that's properly quoted may have commas and several lines" {
   note = "\"Acme, Inc.\n12 High St, Leeds\""
   file = each(
