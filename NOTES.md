@@ -8,9 +8,6 @@
 - **Is a general unit a pack, if a product's line has it on the left?** We take "any unit, except
   the each" as it stands. So `dozen = 684 g` is shared, and gives the size of a piece, as
   `tray = 30 each` beside `tray = 1710 g` does. A product with another piece size is then refused.
-- **Should a line break with three or more commas stop `orders` in the order column too?** It
-  doesn't, so two stray `"` marks there still swallow an order if one of their rows is also short of
-  a cell. That's a gap in rule 5, like the one for extra columns under Limits in README.md.
 
 ## Rules that must always hold
 1. On every day, and with no date, converting to another unit and back gives exactly the original
@@ -67,8 +64,6 @@
   as a bare `"` for an inch or a ditto would. A row may have several lines, if only one of them has
   the commas of a whole row, and no unit cell has both a comma and a line break.
 - An order's date is read and shown without the spaces around it. One with a time of day counts as no date.
-- A date or product cell with a line break and three or more commas has swallowed an order, and
-  stops the run.
 - A loop follows the old module: a product's pair comes before a general one, and a pair with no
   opposite is reversed by dividing. A general loop isn't repeated for each product.
 - An old entry that the old module never finds, such as one under "kg" or "Flour", is in no loop.

@@ -31,8 +31,8 @@ Three reports show the damage:
 An error of up to 0.1% is marked `rounding` and a larger one `wrong`, which `--tolerance PERCENT`
 changes. Orders are a CSV with the columns order, quantity, from and to, and optionally date, product
 and price, in any case. Other columns are ignored. A price is for one of the `to` unit, and the
-report adds up what the old factors cost. A date or product cell with a line break and three or more
-commas has swallowed an order, and stops the run.
+report adds up what the old factors cost. An order, date or product cell with a line break and three
+or more commas has swallowed an order, and stops the run.
 
 The exit code is 1 if something is refused, wrong or can't be compared, 2 for a bad command line or
 a file that can't be read, and 3 if output was lost. A closed pipe, as with `| head`, ends the run
@@ -182,8 +182,8 @@ other than 1, and that reducing a fraction leaves no remainder.
   abbreviation in the old module, and checks that `compare` lists every entry of its tables.
 - The old table's loops, against a search of every chain in small tables, for each product, and
   which entries the old module never looks up.
-- That no order is lost in reading a CSV, even with stray quote marks, but for the gaps in an extra
-  column (see Limits) and in the order column (see NOTES.md).
+- That no order is lost in reading a CSV, even with stray quote marks, but for the gap in an extra
+  column (see Limits).
 - Reading the files, the days and the command line, which heading a line is under, matching a name
   however it's typed, passing the right product, day and units to a conversion, and where
   "too large" begins.

@@ -13,8 +13,12 @@ type UnitCell = Text
   where not (it.has(',') and it.has('\n')),
     "runs into the next row. For inches, write inch and not a quote mark"
 
-// Ditto marks do the same. A date or a product may have commas, but not the three of an order.
+// Ditto marks do the same. A cell of several lines may have commas, but not the three of an order.
 fn has_swallowed_order(cell: Str) -> Bool { cell.count(",") >= 3 and cell.has('\n') }
+
+type OrderCell = Text
+  where not has_swallowed_order(it),
+    "runs into the next row. Write the order out, and not a ditto mark"
 
 type DateCell = Text
   where not has_swallowed_order(it),
@@ -26,7 +30,7 @@ type ProductCell = Text
 
 // The price is for one of the unit that the order was converted to.
 pub data Order {
-  id: Text,
+  id: OrderCell,
   date: DateCell = "",  // As it was written, which needn't be a day.
   product: ProductCell = "",
   quantity: Fraction,
