@@ -250,6 +250,30 @@ test "so does an order cell, though it may have commas on one line" with scenari
   })
 }
 
+test "a heading is matched despite a no-break space or an invisible character" with scenarios {
+  with_tool(() => {
+    write_file(
+      "units.txt",
+      "[olive oil]\ndrum = 200 l\n[olive oil] from 2024-01-01\ndensity = 0.916 kg/l\n",
+    )
+    result = run_orders([
+      "order,Date\u{200b},product\u{a0},\u{a0}Quantity,from,to,price\u{a0},unit price",
+      "A,2024-03-01,olive oil,200,l,kg,2,9",
+      "B,2024-03-01,olive oil,6,drums,kg,7.80,9",
+    ])
+    expect result.exit_code == 1
+    expect result.stdout == """
+      order  date        product    ordered  to    old     new  overcharge  verdict
+      A      2024-03-01  olive oil  200 l    kg  183.2   183.2        0.00  exact
+      B      2024-03-01  olive oil  6 drums  kg   1140  1099.2      318.24  wrong
+
+      2 orders: 1 wrong, 0 rounding, 1 exact, 0 refused, 0 not compared
+      2 orders priced and compared: 318.24 overcharged, 0.00 undercharged, net 318.24
+
+      """
+  })
+}
+
 const two_sacks = """
   pound = 0.45359237 kg
   [flour]
