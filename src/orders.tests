@@ -219,14 +219,42 @@ fn Heading.write(self, name: Str) -> Text {
   }
 }
 
+table Space | text: Str {
+  absent    | ""
+  tab       | "\t"
+  no_break  | "\u{a0}"
+  thin      | "\u{2009}"
+  narrow    | "\u{202f}"
+  wide      | "\u{3000}"
+}
+
+table Invisible   | text: Str {
+  absent          | ""
+  soft_hyphen     | "\u{ad}"
+  zero_width      | "\u{200b}"
+  left_to_right   | "\u{200e}"
+  word_joiner     | "\u{2060}"
+  byte_order_mark | "\u{feff}"
+}
+
+// A way to write a heading that leaves it looking like itself.
+data Disguise { heading: Heading, before: Space, after: Space, invisible: Invisible, at: u8 }
+
+fn Disguise.write(self, name: Str) -> Text {
+  word = @heading.write(name)
+  at = @at % (word.size + 1)
+  "{@before.text}{word[..at]}{@invisible.text}{word[at..]}{@after.text}"
+}
+
 test "every column is read, however its heading is written and wherever it is" (
-  headings: [Heading; 6],
+  headings: [Disguise; 7],
   seed: u64,
   has_byte_order_mark: Bool,
   has_blank_line: Bool,
 ) {
   var columns = [
     ("order", "Po"),
+    ("date", "May"),
     ("product", "Oil"),
     ("quantity", "3"),
     ("from", "L"),
@@ -236,12 +264,15 @@ test "every column is read, however its heading is written and wherever it is" (
 
   var rng = random.new(seed)
   rng.shuffle(edit columns)
-  header = List.filled_by(6, at => headings[at].write(columns[at].0)).join(",")
+  header = List.filled_by(7, at => headings[at].write(columns[at].0)).join(",")
   start =
     "{if has_byte_order_mark { "\u{feff}" } else { "" }}{if has_blank_line { "\n" } else { "" }}"
-  expect read("{start}{header}\n{columns.map(column => column.1).join(",")}") == [
+  file = "{start}{header}\n{columns.map(column => column.1).join(",")}"
+  expect has_date_column(file)
+  expect read(file) == [
     Order {
       id: "Po",
+      date: "May",
       product: "Oil",
       quantity: number("3"),
       source: "L",
