@@ -30,9 +30,12 @@ Three reports show the damage:
 
 An error of up to 0.1% is marked `rounding` and a larger one `wrong`, which `--tolerance PERCENT`
 changes. Orders are a CSV with the columns order, quantity, from and to, and optionally date, product
-and price, in any case. Other columns are ignored. A price is for one of the `to` unit, and the
-report adds up what the old factors cost. An order, date or product cell with a line break and three
-or more commas has swallowed an order, and stops the run.
+and price. A price is for one of the `to` unit, and the report adds up what the old factors cost. An
+order, date or product cell with a line break and three or more commas has swallowed an order, and
+stops the run.
+
+Headings are matched as names are, whatever their case, the spaces around them or any invisible
+characters. Other columns, such as `unit price`, are ignored.
 
 The exit code is 1 if something is refused, wrong or can't be compared, 2 for a bad command line or
 a file that can't be read, and 3 if output was lost. A closed pipe, as with `| head`, ends the run

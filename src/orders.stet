@@ -6,6 +6,7 @@ import ./days { Day }
 import ./drift { Drift, Verdict }
 import ./fraction { Fraction }
 import ./old_table { Answer, OldTable, Request }
+import ./units
 
 // Two bare " marks for inches make one cell of all that's between them. `require_separate_rows`
 // misses that if one of the rows is short of a cell.
@@ -48,17 +49,15 @@ pub fn read(text: Str) -> List<Order> {
 }
 
 pub fn has_date_column(text: Str) -> Bool {
-  csv.named_reader(text, ',').names.any(heading => plain_heading(heading) == "date")
+  csv.named_reader(text, ',').names.any(heading => units.plain_name(heading) == "date")
 }
 
-fn plain_heading(heading: Str) -> Text { heading.trim().lower_ascii() }
-
-// Puts our headings in lower case. A column that may be missing would otherwise go unnoticed.
+// Writes our headings plainly. A column that may be missing would otherwise go unnoticed.
 fn with_plain_headings(text: Str) -> Text {
   var header = csv.reader(text, ','), changes = List<csv.Change>()
   if not header.next() { return text }
   for column, heading in header.row {
-    name = plain_heading(heading)
+    name = units.plain_name(heading)
     if csv.column_names<Order>().has(name) { changes.push(:set(header.row_number, column, name)) }
   }
 
