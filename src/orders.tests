@@ -176,19 +176,19 @@ const our_headings: List<Text> = ["order", "date", "product", "quantity", "from"
 // An order has at least four cells.
 type CellCount = Int where 4 <= it <= 7
 
-test "dittos in any of our columns lose no order, even among rows that are short of cells" (
+test "dittos in any of our columns stop the run, even among rows that are short of cells" (
   sizes: [CellCount; 2],
   seed: u64,
 ) {
   var header = copy our_headings, rng = random.new(seed)
   rng.shuffle(edit header)
+  expect read("{header.join(",")}\n1,1,1,1,1,1,1").size == 1
   for column in 0..7 {
     for last in 1..=2 {
       var rows = [sizes[0], sizes[1], 7].map(size => List<Text>.filled(size, "1"))
       rows[0][min(column, sizes[0] - 1)] = `"`
       if edit rows[last].get(column) is some(cell) { cell = `"` }
-      orders = read(([header] + rows).map(row => row.join(",")).join("\n")) catch _ { continue }
-      expect orders.size == 3
+      expect read(([header] + rows).map(row => row.join(",")).join("\n")) fails _
     }
   }
 }
