@@ -274,6 +274,27 @@ test "a heading is matched despite a no-break space or an invisible character" w
   })
 }
 
+test "extra columns may share a heading, but ours may not" with scenarios {
+  with_tool(() => {
+    write_file("units.txt", tons)
+    result = run_orders([
+      "order,product,quantity,from,to,note,note, , ",
+      "PO-1,salt,5,tn,kg,urgent,paid,a,b",
+    ])
+    expect result.exit_code == 1
+    expect result.stdout == """
+      order  product  ordered  to   old        new  overcharge  verdict
+      PO-1   salt     5 tn     kg  5080  4535.9237              wrong
+
+      1 order: 1 wrong, 0 rounding, 0 exact, 0 refused, 0 not compared
+
+      """
+
+    expect run_orders(["order,product,quantity,from,to,price,Price\u{a0}", "PO-1,salt,5,tn,kg,1,2"])
+      == stops(2, "orders.csv: price: two columns have this heading, on line 1")
+  })
+}
+
 const two_sacks = """
   pound = 0.45359237 kg
   [flour]
