@@ -282,6 +282,50 @@ test "every column is read, however its heading is written and wherever it is" (
   ]
 }
 
+test "two columns that match one of our headings are refused, by that heading" (
+  headings: [Disguise; 2],
+) {
+  for name in our_headings {
+    others = our_headings.filter(other => other != name).join(",")
+    _ = read(
+      "{headings[0].write(name)},{others},{headings[1].write(name)}"
+    ) catch csv.RecordError(e) {
+      expect e.column == name and e.message == "two columns have this heading"
+      continue
+    }
+
+    panic("it was read")
+  }
+}
+
+// Headings that aren't ours, as they're written in a file.
+table Extra | text: Str {
+  note      | "note"
+  padded    | " note "
+  numbered  | "note (column 2)"
+  empty     | ""
+  space     | " "
+  invisible | "\u{200b}"
+  longer    | "unit price"
+  id        | "id"
+  source    | "source"
+  inches    | `"size ("")"`
+  commas    | `"a,b,c,d,e,f,g,h,i,j,k,l"`
+  two_lines | "\"unit\nsize\""
+}
+
+test "extra columns change nothing, whatever their headings and wherever they are" (
+  extras: [Extra; 5],
+  seed: u64,
+) {
+  plain = read("{our_headings.join(",")}\n1,2,3,4,5,6,7")
+  var columns = List.filled_by(7, at => (our_headings[at], "{at + 1}")), rng = random.new(seed)
+  for extra in extras { columns.push((extra.text, "9")) }
+  rng.shuffle(edit columns)
+  file = "{columns.map(column => column.0).join(",")}\n{columns.map(column => column.1).join(",")}"
+  expect read(file) == plain and has_date_column(file)
+}
+
 fn dated_outcome(date: Str) -> Outcome {
   catalog = Catalog.of(Definitions.read("[flour] from 2024-03-01\nsack = 25 kg"))
   past = read("order,DATE,product,quantity,from,to\nA,{date},Flour,2,sack,kg")
