@@ -22,6 +22,8 @@
 7. No answer uses a line outside its dates. With no date, none uses a dated line.
 8. A shared pack is written once, and changing it there changes it for every product that shares it.
 9. In a file that's accepted, a `packs as` line changes no other product's answers.
+10. A column whose heading looks just like one of ours is never ignored.
+11. Renaming an extra column to any other one-line heading that isn't ours never changes the report.
 
 ## Other rules
 - A product adds to the general definitions and can't override them. So a pack whose size varies,
@@ -62,7 +64,8 @@
   module fails is listed as not compared.
 - A malformed row stops `orders`. So does a quoted cell in any column that runs into the next row,
   as a bare `"` for an inch or a ditto would. A row may have several lines, if only one of them has
-  the commas of a whole row, and no unit cell has both a comma and a line break.
+  the commas of a whole row, and no unit cell has both a comma and a line break. In the header,
+  the commas inside a heading of one line don't count.
 - An order's date is read and shown without the spaces around it. One with a time of day counts as no date.
 - A loop follows the old module: a product's pair comes before a general one, and a pair with no
   opposite is reversed by dividing. A general loop isn't repeated for each product.

@@ -35,7 +35,8 @@ order, date or product cell with a line break and three or more commas has swall
 stops the run.
 
 Headings are matched as names are, whatever their case, the spaces around them or any invisible
-characters. Other columns, such as `unit price`, are ignored.
+characters. Two columns that match the same one stop the run. Other columns, such as `unit price`,
+are ignored, even if their headings are repeated or blank.
 
 The exit code is 1 if something is refused, wrong or can't be compared, 2 for a bad command line or
 a file that can't be read, and 3 if output was lost. A closed pipe, as with `| head`, ends the run

@@ -42,14 +42,44 @@ pub data Order {
 
 Order is csv.Csv { id as "order", source as "from", target as "to" }
 
-pub fn read(text: Str) -> List<Order> {
+pub fn read(file: Str) -> List<Order> {
+  text = with_distinct_headings(file)
   require_separate_rows(text)
   options = csv.RecordOptions { allow_missing: ["date", "product", "price"], trim_cells: true }
   csv.decode<Order>(with_plain_headings(text), ',', options)
 }
 
 pub fn has_date_column(text: Str) -> Bool {
-  csv.named_reader(text, ',').names.any(heading => units.plain_name(heading) == "date")
+  var header = csv.reader(text, ',')
+  header.next() and header.row.any(heading => our_heading(heading) == "date")
+}
+
+// It's none for an extra column.
+fn our_heading(heading: Str) -> Text? {
+  name = units.plain_name(heading)
+  if csv.column_names<Order>().has(name) { name } else { none }
+}
+
+// The CSV reader refuses a heading that's repeated, so an extra column's gets its number added.
+fn with_distinct_headings(text: Str) -> Text {
+  var header = csv.reader(text, ','), taken = Set<Text>(), changes = List<csv.Change>()
+  if not header.next() { return text }
+  for column, heading in header.row {
+    if our_heading(heading) is some(ours) {
+      if taken.add(ours) { continue }
+      fail csv.RecordError {
+        column: ours,
+        line: header.line,
+        message: "two columns have this heading",
+      }
+    }
+
+    var name = copy heading
+    while not taken.add(name.trim()) { name.add(" (column {column + 1})") }
+    if name != heading { changes.push(:set(header.row_number, column, name)) }
+  }
+
+  with_header_changes(text, changes)
 }
 
 // Writes our headings plainly. A column that may be missing would otherwise go unnoticed.
@@ -57,10 +87,14 @@ fn with_plain_headings(text: Str) -> Text {
   var header = csv.reader(text, ','), changes = List<csv.Change>()
   if not header.next() { return text }
   for column, heading in header.row {
-    name = units.plain_name(heading)
-    if csv.column_names<Order>().has(name) { changes.push(:set(header.row_number, column, name)) }
+    if our_heading(heading) is some(name) { changes.push(:set(header.row_number, column, name)) }
   }
 
+  with_header_changes(text, changes)
+}
+
+fn with_header_changes(text: Str, changes: [csv.Change]) -> Text {
+  if changes.is_empty() { return text }
   csv.with_changes(text, csv.Writer.for_programs(','), changes) catch csv.MissingRow(_) {
     panic("the header was just read")
   }
@@ -78,9 +112,11 @@ fn require_separate_rows(text: Str) {
     }
   }
 
+  // A heading of one line has swallowed nothing, so its commas don't count.
+  headings: List<Text> = rows.names.map(name => if name.has('\n') { name } else { "" })
+
   // A header that has swallowed every order may have any number of cells.
-  if first_with_line_break(rows.names) is not none
-      and (is_several_rows(rows.names) or not has_orders) {
+  if first_with_line_break(headings) is not none and (is_several_rows(headings) or not has_orders) {
     fail stray_quote("the header", header_line)
   }
 }
