@@ -282,6 +282,17 @@ test "every column is read, however its heading is written and wherever it is" (
   ]
 }
 
+test "a heading is read despite a Cyrillic or Greek letter that looks just like its own" {
+  header = each(
+    "\u{43e}rder,\u{501}ate,\u{440}roduct,\u{51b}uantit\u{443},fr\u{3bf}m,to,pr\u{456}\u{441}\u{435}",
+    "order,d\u{430}te,\u{420}R\u{41e}DU\u{421}\u{422},QUANTIT\u{423},FRO\u{41c},TO,PR\u{406}C\u{415}",
+    "order,D\u{410}TE,\u{3a1}R\u{39f}DUC\u{3a4},QU\u{391}\u{39d}TIT\u{3a5},FRO\u{39c},TO,PR\u{399}C\u{395}",
+  )
+
+  expect read("{header}\n1,2,3,4,5,6,7") == read("{our_headings.join(",")}\n1,2,3,4,5,6,7")
+  expect has_date_column(header)
+}
+
 test "two columns that match one of our headings are refused, by that heading" (
   headings: [Disguise; 2],
 ) {
@@ -309,6 +320,7 @@ table Extra | text: Str {
   longer    | "unit price"
   id        | "id"
   source    | "source"
+  cyrillic  | "\u{442}\u{43e}"
   inches    | `"size ("")"`
   commas    | `"a,b,c,d,e,f,g,h,i,j,k,l"`
   two_lines | "\"unit\nsize\""
