@@ -66,6 +66,7 @@
   as a bare `"` for an inch or a ditto would. A row may have several lines, if only one of them has
   the commas of a whole row, and no unit cell has both a comma and a line break. In the header,
   the commas inside a heading of one line don't count.
+- In a column's heading, a Cyrillic or Greek letter counts as the Latin one that it looks just like.
 - An order's date is read and shown without the spaces around it. One with a time of day counts as no date.
 - A loop follows the old module: a product's pair comes before a general one, and a pair with no
   opposite is reversed by dividing. A general loop isn't repeated for each product.

@@ -54,9 +54,28 @@ pub fn has_date_column(text: Str) -> Bool {
   header.next() and header.row.any(heading => our_heading(heading) == "date")
 }
 
+// The Cyrillic and Greek letters that look just like those of our headings.
+table latin_twin(letter: Char) -> Char {
+  '\u{430}' or '\u{410}' or '\u{391}' => 'a'
+  '\u{441}' or '\u{421}'              => 'c'
+  '\u{501}'                           => 'd'
+  '\u{435}' or '\u{415}' or '\u{395}' => 'e'
+  '\u{456}' or '\u{406}' or '\u{399}' => 'i'
+  '\u{41c}' or '\u{39c}'              => 'm'
+  '\u{39d}'                           => 'n'
+  '\u{43e}' or '\u{41e}' or '\u{3bf}' or '\u{39f}' => 'o'
+  '\u{440}' or '\u{420}' or '\u{3a1}' => 'p'
+  '\u{51b}'                           => 'q'
+  '\u{422}' or '\u{3a4}'              => 't'
+  '\u{443}' or '\u{423}' or '\u{3a5}' => 'y'
+  else                                => letter
+}
+
 // It's none for an extra column.
 fn our_heading(heading: Str) -> Text? {
-  name = units.plain_name(heading)
+  var latin = ""
+  for letter in heading.chars { latin.push_char(latin_twin(letter)) }
+  name = units.plain_name(latin)
   if csv.column_names<Order>().has(name) { name } else { none }
 }
 
