@@ -730,3 +730,42 @@ test "compare treats shared packs as it does a product's own" with scenarios {
     expect run_command("compare --units shared") == run_command("compare --units own")
   })
 }
+
+const drums = "[syrup]\ndrum = 260 kg\ndrum = 200 l\n"
+
+test "a density may be given per pack, whichever of the pack's lines is first" with scenarios {
+  with_tool(() => {
+    write_file("units.txt", "{drums}density = 260 kg/drum\n")
+    expect run_command("convert 1 l kg --product syrup") == prints("1 litre = 1.3 kilogram")
+
+    write_file("units.txt", "{drums}density = 270 kg/drum\n")
+    expect run_command("check") == stops(1, """
+      units.txt: line 4: these definitions contradict each other
+          1 drum
+        = 270 kilogram  line 4: density = 270 kg/drum
+        = 27/26 drum    line 2: drum = 260 kg
+      """)
+
+    write_file("units.txt", "[syrup]\ndrum = 260 kg\ndensity = 260 kg/drum\n")
+    expect run_command("check")
+      == stops(1, "units.txt: line 3: a density is a weight over a volume, as in 0.916 kg/l")
+  })
+}
+
+test "even if the pack's weight is shared and dated" with scenarios {
+  with_tool(() => {
+    write_file(
+      "units.txt",
+      """
+        [molasses] from 2024-01-01
+        drum = 260 kg
+        [syrup]
+        drum = 200 l
+        density = 260 kg/drum
+        packs as [molasses]
+        """,
+    )
+    expect run_command("convert 50 l kg --product syrup --on 2024-01-01")
+      == prints("50 litre = 65 kilogram")
+  })
+}
