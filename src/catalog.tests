@@ -639,3 +639,108 @@ test "sharing packs is like copying each day's lines, and leaves the other produ
     if next.expect_as_modeled() { kept = next }
   }
 }
+
+// Lines about a syrup of 1.3 kg/l, whose packs are each given in several ways.
+table Fact        | text: Str {
+  drum_weight     | "drum = 260 kg"
+  drum_volume     | "drum = 200 l"
+  drum_count      | "drum = 100 ea"
+  drum_by_tank    | "4 drum = tank"
+  tank_weight     | "tank = 1040 kg"
+  tank_volume     | "tank = 800 l"
+  tank_by_drum    | "tank = 4 drum"
+  tank_by_floor   | "tank = 2 floor*m"
+  floor           | "floor = 0.4 m^2"
+  piece           | "ea = 2 l"
+  density         | "density = 1.3 kg/l"
+  per_drum        | "density = 260 kg/drum"
+  per_tank        | "density = 1040 kg/tank"
+  drums_per_litre | "density = 1/200 drum/l"
+  drums_per_tank  | "density = 4 drum/tank"
+  wrong_density   | "density = 270 kg/drum"
+  wrong_tank      | "tank = 5 drum"
+}
+
+table Place | heading: Str {
+  own       | "[p]"
+  dated     | "[p] from 2024-02-28"
+  first     | "[q]"
+  second    | "[r] until 2024-02-29"
+}
+
+// The product p shares from q and r. The sections are in a random order, and so are their lines.
+fn syrup_file(facts: [(Fact, Place)], edit rng: random.Rng) -> Text {
+  var sections = List<Text>()
+  for place in Place.all {
+    var lines = facts.filter(fact => fact.1 == place).map<Text>(fact => fact.0.text)
+    if place is :own { lines.extend(["packs as [q]", "packs as [r]"]) }
+    rng.shuffle(edit lines)
+    sections.push("{place.heading}\n{lines.join("\n")}\n")
+  }
+
+  rng.shuffle(edit sections)
+  sections.join("")
+}
+
+// It's none if the file is refused. Any loop has to be real, and to have the line that's blamed.
+fn syrup_answers(file: Str) -> List<Text>? {
+  catalog = Catalog.of(Definitions.read(file)) catch Refusal(refusal) {
+    if refusal.reason is :contradiction(chain) {
+      expect chain.steps.any(step => step.link.definition.line == refusal.definition.line)
+      expect chain.steps.any(
+        step => step.link.definition.text is "density = 270 kg/drum" | "tank = 5 drum"
+      )
+    }
+
+    return none
+  }
+
+  var answers = List<Text>()
+  for at in [0, 2, 5] {
+    for source in ["drum", "tank", "ea", "l"] {
+      answers.push(catalog.answer(source, "kg", "p", day_at(at)))
+    }
+  }
+
+  answers
+}
+
+test "the order of lines, sections and shares decides nothing" (
+  drawn: [(Fact, Place); 8],
+  seed: u64,
+) {
+  // Lines that make the file refused are dropped, or else nearly every file would be.
+  var kept = List<(Fact, Place)>(), rng = random.new(seed)
+  for at in 0..drawn.size {
+    for added in [drawn[at..].first_items(3), drawn[at..=at]] {
+      answers = syrup_answers(syrup_file(kept + added, edit rng))
+      for _ in 0..2 {
+        expect syrup_answers(syrup_file(kept + added, edit rng)) == answers
+      }
+
+      if added.size == 1 and answers is not none { kept.extend(added) }
+    }
+  }
+}
+
+test "a density per pack is accepted beside any true lines, if the pack has both its sizes" (
+  drawn: [Fact; 5],
+  seed: u64,
+) {
+  var facts: List<(Fact, Place)> = [(:drum_weight, :first), (:drum_volume, :own), (:floor, :own)]
+  facts.extend([(:tank_volume, :own), (each(Fact.per_drum, :drums_per_litre), :own)])
+  for fact in drawn {
+    if fact is not :wrong_density | :wrong_tank { facts.push((fact, :own)) }
+  }
+
+  var rng = random.new(seed)
+  answers = syrup_answers(syrup_file(facts, edit rng)) else panic("it was refused")
+  expect answers[0] == "260" and answers[1] == "1040" and answers[3] == "1.3"
+}
+
+test "a pack's two sizes don't make a density of a line that isn't one" {
+  line = each("200 l/drum", "1/260 drum/kg", "10/13 l/kg", "1 kg/kg", "25 kg/sack", "2.6 kg/ea")
+  sizes = each("drum = 260 kg\ndrum = 200 l", "drum = 200 l\ndrum = 260 kg")
+  expect refusal_text("[syrup]\n{sizes}\nsack = 25 kg\nea = 2 l\ndensity = {line}")
+    == "line 10: a density is a weight over a volume, as in 0.916 kg/l"
+}
