@@ -34,6 +34,8 @@
 - A product's definition with a count on one side only, such as `tray = 30 each` beside
   `tray = 1710 g`, gives the size of a piece. A piece can't be a bare number or a density, so
   `drum = 183.2 kg/ea` is refused beside `drum = 200 l`.
+- A density may be given per pack. It has to be a weight over a volume by some line of each pack in
+  it, so `260 kg/drum` needs a drum that has a volume. A count such as the each isn't a pack.
 - The old module's units keep their kind: weight, length, area, volume, weight per area, count or
   time. Under a product, it's enough that the unit converts to its kind by that product's density or
   piece size. A pack, such as the case or the ream, may be of any kind. So may a name that the old

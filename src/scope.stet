@@ -11,7 +11,7 @@ import ./measure { Bridged, Bridges, Density, Dimension, Measure, Piece }
 import ./refusal { Reason, Refusal }
 import ./units { Amount, Unit }
 
-part scope_terms, scope_lemmas
+part scope_readings, scope_terms, scope_lemmas
 
 table Base | dimension: Dimension {
   kilogram | Dimension { weight: 1 }
@@ -37,16 +37,19 @@ fn litre() -> Definition {
   }
 }
 
-// A unit's `source` only names base units, and units of a lower rank.
-data Derived { measure: Measure, source: Definition, rank: Int }
+// A unit's `source` only names base units, and units of a lower rank. Its `others` are the rest of
+// the lines that define it.
+data Derived { measure: Measure, source: Definition, rank: Int, others: List<Definition> = [] }
 
 // The units that apply to one product, or else to all of them.
 pub type Scope {
   inherited: Frozen<Map<Text, Derived>> = Frozen.of(Map()),
   derived: Map<Text, Derived> = Map(),
   pub readonly bridges: Bridges = Bridges {},
-  piece_source: Definition? = none,
-  density_source: Definition? = none,
+
+  // The lines whose ratios multiply to each bridge.
+  piece_links: List<Frozen<Link>> = [],
+  density_links: List<Frozen<Link>> = [],
 
   // The product's lines that it was worked out from. It depends on no others.
   pub readonly made_from: ProofOnly<List<Definition>> = proof_only([]),
@@ -109,16 +112,17 @@ pub fn Scope.for_product(general: Scope, definitions: [Definition]) -> Scope {
 fn Scope.take_bridge_from(edit self, definition: Definition) {
   claim definition.subject is :density or @bridges.density == old @bridges.density
 
-  ratio = @measure_known(definition.ratio()) catch _ { fail refusal_of(definition, :too_large) }
+  plain = @plain_reading(definition)
   if definition.subject is :density {
-    density = Density.of(ratio) else fail refusal_of(definition, :not_a_density)
+    reading = @find_reading(plain, dimension => dimension.is_density())
+      else fail refusal_of(definition, :not_a_density)
     if @bridges.density is none {
-      @bridges.density = density
-      @density_source = definition
+      @bridges.density = Density.of(reading.measure)
+      @density_links = reading.links
     }
-  } else if @bridges.piece is none and Piece.of(ratio) is some(piece) {
+  } else if @bridges.piece is none and Piece.of(plain.measure) is some(piece) {
     @bridges.piece = piece
-    @piece_source = definition
+    @piece_links = plain.links
   }
 }
 
@@ -219,7 +223,11 @@ fn Scope.derive(edit self, definitions: [Definition]) {
   while due.pop_front() is some(index) {
     source = definitions[index]
     :unit(name) = source.subject else continue
-    if @knows(name) { continue }
+    if @knows(name) {
+      if edit @derived.get(name) is some(derived) { derived.others.push(source) }
+      continue
+    }
+
     if @first_unknown(source.right.unit) is some(missing) {
       waiting_for.get_or_insert(missing, []).push(index)
       continue
@@ -291,7 +299,7 @@ fn Scope.verify(self, definition: Definition) {
 
   is_true = @converts_as(definition) catch _ { fail refusal_of(definition, :too_large) }
   if not is_true {
-    fail refusal_of(definition, @objection_to(definition) catch _ { :too_large })
+    fail @objection_to(definition) catch _ { refusal_of(definition, :too_large) }
   }
 }
 
@@ -327,39 +335,50 @@ fn Scope.converts_as(self, definition: Definition) -> Bool {
   converted == right.number
 }
 
-// Says what's wrong with a definition whose two sides aren't equal.
-fn Scope.objection_to(self, definition: Definition) -> Reason {
+// Says what's wrong, given a definition whose two sides aren't equal.
+fn Scope.objection_to(self, definition: Definition) -> Refusal {
   bridged = @bridges.cross(@measure_known(definition.ratio()))
   gap = bridged.measure
-  links = @links_to_base_units([Link { definition, power: 1 }] + @links_across(bridged))
+  links = merged(@links_to_base_units([Link { definition, power: 1 }] + @links_across(bridged)))
+
+  // A definition that a bridge was read by may cancel out, and then the fault is in the rest.
+  blamed = links[0].definition
   if gap.dimension == Dimension {} {
-    return :contradiction(
-      Contradiction.of(Chain.through(definition.left.unit, links))
-        else panic("the links multiply to the gap")
-    )
+    contradiction = Contradiction.of(Chain.through(blamed.left.unit, links))
+      else panic("the links multiply to the gap")
+    return refusal_of(blamed, :contradiction(contradiction))
   }
 
-  left = @bridges.cross(@measure_known(definition.left)).measure
+  left = @bridges.cross(@measure_known(blamed.left)).measure
   chain = Chain.through(in_base_units(left.dimension), links)
   if gap.dimension.differs_by_density(Dimension {}) {
-    :needs_density(chain)
+    refusal_of(blamed, :needs_density(chain))
   } else {
-    :different_kinds(chain)
+    refusal_of(blamed, :different_kinds(chain))
   }
 }
 
 // The definitions of the bridges that were crossed.
 fn Scope.links_across(self, bridged: Bridged) -> List<Link> {
-  var links = List<Link>()
-  if @piece_source is some(definition) and bridged.piece_power != 0 {
-    links.push(Link { definition, power: bridged.piece_power })
+  raised(@piece_links, bridged.piece_power) + raised(@density_links, bridged.density_power)
+}
+
+fn raised(links: [Frozen<Link>], power: measure.Power) -> List<Link> {
+  links.map(link => Link {
+    definition: link.definition,
+    power: measure.add_powers(0, link.power, power),
+  })
+}
+
+// Leaves one link for each line, and none for a line that cancels out.
+fn merged(links: [Link]) -> List<Link> {
+  var by_line = Map<Int?, Link>()
+  for link in links {
+    edit total = by_line.get_or_insert(link.definition.line, Link { ..link, power: 0 })
+    total.power = measure.add_powers(total.power, link.power, 1)
   }
 
-  if @density_source is some(definition) and bridged.density_power != 0 {
-    links.push(Link { definition, power: bridged.density_power })
-  }
-
-  links
+  by_line.values().filter(link => link.power != 0)
 }
 
 // Adds the definitions that cancel each derived unit of these links. Taking the highest rank first
