@@ -744,3 +744,25 @@ test "a pack's two sizes don't make a density of a line that isn't one" {
   expect refusal_text("[syrup]\n{sizes}\nsack = 25 kg\nea = 2 l\ndensity = {line}")
     == "line 10: a density is a weight over a volume, as in 0.916 kg/l"
 }
+
+// Every order of three lines.
+fn in_each_order(lines: [Text; 3]) -> Text {
+  (a, b, c) = each((0, 1, 2), (0, 2, 1), (1, 0, 2), (1, 2, 0), (2, 0, 1), (2, 1, 0))
+  "{lines[a]}\n{lines[b]}\n{lines[c]}\n"
+}
+
+test "a piece size is found, whichever of a unit's lines is first" {
+  lines = in_each_order(["x = 1 kg^2", "x = 4 ea^2", "x = 8 ea^3/kg"])
+  expect catalog_of("[p]\n{lines}").factor("ea", "kg", "p") == "0.5"
+}
+
+test "the order of lines doesn't decide whether a unit is too large" {
+  long = "7".repeat(21_000)
+  (heading, lines) = each(
+    ("[p]\ndensity = 1 kg/m^3", ["a = kg/m^3", "a = kg/kg", "b = a^400"]),
+    ("", ["a = kg", "{long} a = {long} kg", "b = a"]),
+  )
+
+  expect (reason_for("{heading}\n{in_each_order(lines)}") is none)
+    == (reason_for("{heading}\n{lines.join("\n")}") is none)
+}
