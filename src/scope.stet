@@ -101,7 +101,7 @@ pub fn Scope.for_product(general: Scope, definitions: [Definition]) -> Scope {
   var scope = Scope { inherited: general.inherited, made_from: proof_only(definitions) }
   scope.derive(definitions)
   scope.require_all_known(definitions)
-  for definition in definitions { scope.take_bridge_from(definition) }
+  scope.take_bridges_from(definitions)
   for definition in definitions { scope.verify(definition) }
   scope.verify_kinds()
   scope
@@ -109,21 +109,41 @@ pub fn Scope.for_product(general: Scope, definitions: [Definition]) -> Scope {
 
 // The first density line gives the density. The first definition that has a count on just one side,
 // as in "dozen = 684 g", gives the size of a piece.
-fn Scope.take_bridge_from(edit self, definition: Definition) {
-  claim definition.subject is :density or @bridges.density == old @bridges.density
+fn Scope.take_bridges_from(edit self, definitions: [Definition]) {
+  claim @bridges.density == old @bridges.density
+    or definitions.any(definition => definition.subject is :density)
 
-  plain = @plain_reading(definition)
-  if definition.subject is :density {
-    reading = @find_reading(plain, dimension => dimension.is_density())
-      else fail refusal_of(definition, :not_a_density)
-    if @bridges.density is none {
-      @bridges.density = Density.of(reading.measure)
-      @density_links = reading.links
+  var counted = List<Reading>()
+  for definition in definitions {
+    plain = @plain_reading(definition)
+    if definition.subject is :density {
+      reading = @find_reading(plain, dimension => dimension.is_density())
+        else fail refusal_of(definition, :not_a_density)
+      if @bridges.density is none {
+        @bridges.density = Density.of(reading.measure)
+        @density_links = reading.links
+      }
+    } else if plain.measure.dimension.count != 0 {
+      counted.push(plain)
     }
-  } else if @bridges.piece is none and Piece.of(plain.measure) is some(piece) {
-    @bridges.piece = piece
-    @piece_links = plain.links
   }
+
+  if @find_piece(counted) is some(reading) {
+    @bridges.piece = Piece.of(reading.measure)
+    @piece_links = reading.links
+  }
+}
+
+fn Scope.find_piece(self, counted: [Reading]) -> Reading? {
+  if counted.first_where(each => each.measure.dimension.is_piece_size()) is some(plain) {
+    return plain
+  }
+
+  for plain in counted {
+    if @find_reading(plain, dimension => dimension.is_piece_size()) is some(found) { return found }
+  }
+
+  none
 }
 
 pub fn Scope.convert(self, quantity: Fraction, source: Unit, target: Unit) -> Fraction {
