@@ -24,6 +24,8 @@
 9. In a file that's accepted, a `packs as` line changes no other product's answers.
 10. A column whose heading looks just like one of ours is never ignored.
 11. Renaming an extra column to any other one-line heading that isn't ours never changes the report.
+12. Reordering a section's lines, or the products' sections, never changes whether a file is
+    accepted, or any converted quantity.
 
 ## Other rules
 - A product adds to the general definitions and can't override them. So a pack whose size varies,
@@ -35,14 +37,15 @@
   `tray = 1710 g`, gives the size of a piece. A piece can't be a bare number or a density, so
   `drum = 183.2 kg/ea` is refused beside `drum = 200 l`.
 - A density may be given per pack. It has to be a weight over a volume by some line of each pack in
-  it, so `260 kg/drum` needs a drum that has a volume. A count such as the each isn't a pack.
+  it, with no help from the piece size. So `260 kg/drum` needs a line such as `drum = 200 l`.
 - The old module's units keep their kind: weight, length, area, volume, weight per area, count or
   time. Under a product, it's enough that the unit converts to its kind by that product's density or
   piece size. A pack, such as the case or the ream, may be of any kind. So may a name that the old
   module doesn't know, which has no plural.
 - `a/b*c` is read from left to right. An abbreviation with a slash, such as c/s, only works alone.
-- A file with any fault converts nothing, and only the first fault that's found is reported. A unit
-  that's undefined, or defined only in a circle, is found before other contradictions.
+- A file with any fault converts nothing, and only the first fault that's found is reported, which
+  may depend on the order of the lines. A unit that's undefined, or defined only in a circle, is found
+  before other contradictions.
 - A day is any from 0000-01-01 to 9999-12-31, so `until 9999-12-31` is the same as no end. A heading's
   `from` and `until` are in lower case. A dated heading with no lines still makes its product dated.
 - A fault that arises only on some days names the first day of the earliest stretch that has it, or

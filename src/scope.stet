@@ -1,7 +1,8 @@
 // Derives the size of each unit from the base units, and refuses definitions that don't agree.
 //
 // The first usable definition of a unit gives its size. Then every definition is checked against
-// those sizes, so a unit may be defined any number of times, in any order.
+// those sizes, so a unit may be defined any number of times, in any order. Only a product's
+// definitions can give a unit sizes of different kinds, so they're taken in an order of our own.
 import ./chain { Chain, Contradiction, Link }
 import ./definitions { Definition }
 import ./exact { Exact, Powers }
@@ -68,8 +69,11 @@ pub fn Scope.general(definitions: [Definition]) -> Scope {
 
   var scope = Scope {}
   all = [litre()] + definitions
-  scope.derive(all)
+  scope.derive(all, as_written(all))
   scope.require_all_known(all)
+
+  // Any line could have been the first, so each is held to the same limits.
+  for definition in all { _ = scope.size_by(definition) }
   for definition in all { scope.verify(definition) }
   scope.verify_kinds()
   spec verified = scope
@@ -98,10 +102,37 @@ pub fn Scope.for_product(general: Scope, definitions: [Definition]) -> Scope {
     definitions.any(definition => definition.subject is :density)
   }
 
+  // The verdict and the sizes come from the lines in the order of their text, so their places in
+  // the file can't matter. A fault is explained in the file's order, which is easier to follow.
+  written = as_written(definitions)
+  Scope.in_order(general, definitions, written.sorted_by(at => definitions[at].text[..])) catch e {
+    _ = Scope.in_order(general, definitions, written)
+    fail e
+  }
+}
+
+fn as_written(definitions: [Definition]) -> List<Int> { List.filled_by(definitions.size, at => at) }
+
+// `order` has the position of each definition.
+fn Scope.in_order(general: Scope, definitions: [Definition], order: [Int]) -> Scope {
+  proved require general.is_general()
+  claim if succeeds {
+    result.extends(general) and identical(result.made_from, definitions)
+  }
+
+  claim if succeeds and general.keeps_kinds() { result.keeps_kinds() }
+  claim if succeeds {
+    every definition in definitions { result.holds(definition) }
+  }
+
+  claim if succeeds and result.bridges.density is not none {
+    definitions.any(definition => definition.subject is :density)
+  }
+
   var scope = Scope { inherited: general.inherited, made_from: proof_only(definitions) }
-  scope.derive(definitions)
+  scope.derive(definitions, order)
   scope.require_all_known(definitions)
-  scope.take_bridges_from(definitions)
+  scope.take_bridges_from(definitions, order)
   for definition in definitions { scope.verify(definition) }
   scope.verify_kinds()
   scope
@@ -109,12 +140,13 @@ pub fn Scope.for_product(general: Scope, definitions: [Definition]) -> Scope {
 
 // The first density line gives the density. The first definition that has a count on just one side,
 // as in "dozen = 684 g", gives the size of a piece.
-fn Scope.take_bridges_from(edit self, definitions: [Definition]) {
+fn Scope.take_bridges_from(edit self, definitions: [Definition], order: [Int]) {
   claim @bridges.density == old @bridges.density
     or definitions.any(definition => definition.subject is :density)
 
   var counted = List<Reading>()
-  for definition in definitions {
+  for at in order {
+    definition = definitions[at]
     plain = @plain_reading(definition)
     if definition.subject is :density {
       reading = @find_reading(plain, dimension => dimension.is_density())
@@ -237,9 +269,9 @@ fn Scope.measure_known(self, amount: Amount) -> Measure {
 fn refusal_of(definition: Definition, reason: Reason) -> Refusal { Refusal { definition, reason } }
 
 // Gives a size to each unit that can be reached from the base units.
-fn Scope.derive(edit self, definitions: [Definition]) {
+fn Scope.derive(edit self, definitions: [Definition], order: [Int]) {
   var due = Deque<Int>(), waiting_for = Map<Text, List<Int>>()
-  for index in 0..definitions.size { due.push_back(index) }
+  for index in order { due.push_back(index) }
   while due.pop_front() is some(index) {
     source = definitions[index]
     :unit(name) = source.subject else continue
@@ -253,12 +285,16 @@ fn Scope.derive(edit self, definitions: [Definition]) {
       continue
     }
 
-    measure = @measure_known(source.right).times(Measure.of(source.left.number), -1) catch _ {
-      fail refusal_of(source, :too_large)
-    }
-
+    measure = @size_by(source)
     @derived[name] = Derived { measure, source, rank: @inherited.size + @derived.size }
     for waiting in waiting_for.swap_remove(name) else [] { due.push_back(waiting) }
+  }
+}
+
+// The size that a definition gives the unit on its left.
+fn Scope.size_by(self, definition: Definition) -> Measure {
+  @measure_known(definition.right).times(Measure.of(definition.left.number), -1) catch _ {
+    fail refusal_of(definition, :too_large)
   }
 }
 
