@@ -8,6 +8,10 @@ Build it with `stet release -o out/untangle`, which needs Python 3.11 and a C co
 out/. The old module is copied in, so build again after you edit it. If you add a unit to it that
 isn't a pack, give its kind in src/kinds.stet.
 
+You may add, change or remove any old factor, and any product's definitions. The release only asks
+that the factors are above 0 and that units.txt is accepted. The tests run the old module's code on
+fixed samples, src/sample_table.py and testdata/units.txt, which you needn't keep up to date.
+
 ## Commands
 Each but `loops` reads the definitions from units.txt in the current folder, or from `--units FILE`.
 

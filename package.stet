@@ -5,3 +5,4 @@ limits src/main.stet
   may read args, units.txt
 
 foreign src/old_table sandboxed
+foreign src/sample_table sandboxed

@@ -1,1 +1,1 @@
-# files: legacy/purchasing_units.py
+# files: legacy/purchasing_units.py src/old_table.py

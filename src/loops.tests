@@ -1,6 +1,9 @@
 import ./helpers { number }
 import ./old_table { OldTable, Request }
 import ./pairs { Factor }
+import ./sample_table { Sample }
+
+with OldTable = Sample {}
 
 fn pair(source: Str, target: Str, factor: Str, product: Str = "") -> Pair {
   Pair { product, source, target, factor: number(factor) }
@@ -34,7 +37,7 @@ test "a product's factor replaces the general one, and doesn't loop with it" {
   expect report(loops, number("0")) == "Every chain of old conversions returns to its start.\n"
 }
 
-test "each step of the real table's loops is what the old module does" {
+test "each step of the sample table's loops is what the old module does" {
   loops = failing(pairs.old_pairs())
   expect not loops.is_empty()
   for found in loops {
@@ -49,6 +52,19 @@ test "each step of the real table's loops is what the old module does" {
       :converted(answer) = OldTable.convert(request) else panic("the old module has no such step")
       expect number(answer).significant(12) == step.apply(number("1")).significant(12)
     }
+  }
+}
+
+test "the old module looks up every entry of the sample table, so none is left out of its loops" {
+  for each in pairs.old_pairs() {
+    request = Request {
+      product: each.product,
+      quantity: "1",
+      source: each.source,
+      target: each.target,
+    }
+
+    expect each.is_looked_up() and OldTable.convert(request) == :converted(each.factor.exact())
   }
 }
 
@@ -67,7 +83,7 @@ fn route(found: Loop) -> Text {
   "[{found.product}] {found.steps.map(step => "{step.source()}").join(", ")}"
 }
 
-test "each mistake that's planted in the real table is on a loop of its own product" {
+test "each mistake that's planted in the sample table is on a loop of its own product" {
   expect failing(pairs.old_pairs()).map(route) == [
     "[copy paper] case, each, ream",
     "[honey] gallon, pound, kilogram, litre",

@@ -1,11 +1,15 @@
-// These tests run the real main, with the real Python, on a simulated machine.
+// These tests run the real main, with the real Python and sample factors, on a simulated machine.
 import server/scenarios { CommandResult, run_command, start_command, write_file }
 import ./old_table { Entry }
+import ./sample_table { Sample }
 
+with OldTable = Sample {}
+
+const sample_units: [u8] = embed "../testdata/units.txt"
 const team_units: [u8] = embed "../units.txt"
 
 fn with_tool(scene: fn()) {
-  scenarios.run(main, autostart: false, files: [("units.txt", team_units)], scene)
+  scenarios.run(main, autostart: false, files: [("units.txt", sample_units)], scene)
 }
 
 fn prints(line: Str) -> CommandResult { CommandResult { stdout: "{line}\n" } }
@@ -45,6 +49,13 @@ test "a conversion that can't be made exits with 1" with scenarios {
   })
 }
 
+test "the team's own definitions agree" with scenarios {
+  with_tool(() => {
+    write_file("units.txt", team_units)
+    expect run_command("check") == prints("The definitions agree.")
+  })
+}
+
 test "contradictory definitions convert nothing" with scenarios {
   with_tool(() => {
     expect run_command("check") == prints("The definitions agree.")
@@ -76,7 +87,7 @@ test "a reader that goes away ends the tool with 141" with scenarios {
   })
 }
 
-test "every pair of the real old table is compared" with scenarios {
+test "every pair of the old table is compared" with scenarios {
   with_tool(() => {
     result = run_command("compare")
     expect result.exit_code == 1

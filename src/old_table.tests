@@ -1,4 +1,7 @@
-// These tests call the real Python.
+// These tests call the real Python, with sample factors.
+import ./sample_table { Sample }
+
+with OldTable = Sample {}
 
 test "abbreviations are resolved whatever their case, full stops and plural" {
   expect OldTable.resolve(each("lb", "LBS", " lbs. ", "Pounds")) == "pound"

@@ -1,6 +1,9 @@
 import random
 import ./definitions { Definitions }
 import ./helpers { number }
+import ./sample_table { Sample }
+
+with OldTable = Sample {}
 
 fn reconverted(text: Str) -> List<Reconversion> {
   catalog = Catalog.of(Definitions.read("lb = 0.45359237 kg\nton = 2000 lb\nstone = 14 lb"))

@@ -33,6 +33,10 @@ test "an old factor has to be a number above zero" {
   expect old_pairs() fails BadFactor { .. }
 }
 
+test "the team's own factors are all numbers above zero" {
+  expect old_pairs().size == OldTable.entries().size
+}
+
 // The old table says that a sack is 25 kg.
 fn sack_against(sections: Str) -> List<Comparison> {
   OldTable.entries.answer_next([entry("sack", "kilogram", "25", product: "flour")])

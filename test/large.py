@@ -1,10 +1,16 @@
 #!/usr/bin/env python3
 """Runs the built program, $PROGRAM, on large inputs, and checks it against Python's fractions."""
+import math
 import os
 import subprocess
+import sys
 from datetime import date, timedelta
 from fractions import Fraction
 from pathlib import Path
+
+sys.dont_write_bytecode = True
+sys.path.insert(0, str(Path(__file__).resolve().parent.parent / "legacy"))
+import purchasing_units as old
 
 PRODUCTS = 10_000
 ORDERS = 100_000
@@ -24,21 +30,40 @@ def density(product):
     return Fraction(700 + product, 1000)
 
 
+def old_kilograms(litres, product):
+    """It's None if the old module has no answer, since the team may edit its factors."""
+    try:
+        kilograms = old.convert(float(litres), "l", "kg", product)
+    except (old.NoFactor, ArithmeticError, TypeError):
+        return None
+    return Fraction(f"{kilograms:.15g}") if math.isfinite(kilograms) else None
+
+
+def rows_of_orders():
+    """Returns each line of the report of orders.csv, with what's in its `new` column."""
+    header, *lines = run("orders", "orders.csv", exit_code=1).stdout.splitlines()[:-2]
+    end_of_new = header.index(" new ") + len(" new")
+    return [(line, line[:end_of_new].rpartition(" ")[2]) for line in lines]
+
+
 def check_many_orders():
     sections = (f"[p{n}]\ndensity = {density(n)} kg/l\ndrum = 200 l\n" for n in range(PRODUCTS))
     Path("units.txt").write_text("lb = 0.45359237 kg\n" + "".join(sections))
     rows = (f"{n},p{n % PRODUCTS},{n},l,kg,0.25\n" for n in range(ORDERS))
     Path("orders.csv").write_text("order,product,quantity,from,to,price\n" + "".join(rows))
 
-    # The old table takes a litre of any of these for a kilogram.
-    net_cents = 0
+    overcharges = []
     for n in range(ORDERS):
-        cents = (n - n * density(n % PRODUCTS)) * 25
-        net_cents += int(cents + Fraction(1 if cents > 0 else -1, 2))
+        before = old_kilograms(n, f"p{n % PRODUCTS}")
+        if before is not None:
+            cents = (before - n * density(n % PRODUCTS)) * 25
+            overcharges.append(int(cents + Fraction(1 if cents > 0 else -1, 2)))
 
-    lines = run("orders", "orders.csv", exit_code=1).stdout.splitlines()
-    assert [line.split()[0] for line in lines[1:-3]] == [str(n) for n in range(ORDERS)]
-    assert Fraction(lines[-1].split()[-1]) == Fraction(net_cents, 100), lines[-1]
+    table, totals = run("orders", "orders.csv", exit_code=1).stdout.split("\n\n")
+    assert [line.split()[0] for line in table.splitlines()[1:]] == [str(n) for n in range(ORDERS)]
+    assert f" {ORDERS - len(overcharges)} not compared" in totals, totals
+    if overcharges:
+        assert Fraction(totals.split()[-1]) == Fraction(sum(overcharges), 100), totals
 
     pounds = run("convert", "7", "drums", "lb", "--product", "p9999", exit_code=0).stdout
     assert pounds.endswith(f"(exactly {7 * 200 * density(9999) / POUND})\n"), pounds
@@ -60,10 +85,9 @@ def check_dated_orders():
     rows = (f"A,{day(product, offset)},p{product},1,pallet,kg\n" for product, offset in orders)
     Path("orders.csv").write_text("order,date,product,quantity,from,to\n" + "".join(rows))
 
-    lines = run("orders", "orders.csv", exit_code=1).stdout.splitlines()[1:-2]
-    for line, (product, offset) in zip(lines, orders, strict=True):
+    for (line, new), (product, offset) in zip(rows_of_orders(), orders, strict=True):
         if 0 <= offset < 1000 and offset % 100 < 90:
-            assert line.split()[6] == str(40 * (product + offset // 100 + 1)), line
+            assert new == str(40 * (product + offset // 100 + 1)), line
         else:
             assert line.endswith(f'nothing defines "pallet" (on {day(product, offset)})'), line
 
@@ -82,10 +106,9 @@ def check_shared_packs():
     rows = (f"A,{day(n % 997)},p{n},1,pallet,kg\n" for n in range(PRODUCTS))
     Path("orders.csv").write_text("order,date,product,quantity,from,to\n" + "".join(rows))
 
-    lines = run("orders", "orders.csv", exit_code=1).stdout.splitlines()[1:-2]
-    for line, n in zip(lines, range(PRODUCTS), strict=True):
+    for (line, new), n in zip(rows_of_orders(), range(PRODUCTS), strict=True):
         if n % 997 >= n % 1000:
-            assert line.split()[6] == str(40 * (n % 997 // 100 + 1)), line
+            assert new == str(40 * (n % 997 // 100 + 1)), line
         else:
             assert line.endswith(f'nothing defines "pallet" (on {day(n % 997)})'), line
 

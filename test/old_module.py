@@ -4,6 +4,7 @@ import csv
 import os
 import subprocess
 import sys
+from fractions import Fraction
 from pathlib import Path
 
 PROJECT = Path(__file__).resolve().parent.parent
@@ -28,8 +29,12 @@ PACKS = ["bottle", "case", "drum", "sack", "ream", "tray", "pallet"]
 BASE_OF = {unit: base for (_, base), units in KINDS.items() for unit in units}
 
 
+def start(*arguments):
+    return subprocess.run([os.environ["PROGRAM"], *arguments], capture_output=True, text=True)
+
+
 def run(*arguments, exit_code):
-    done = subprocess.run([os.environ["PROGRAM"], *arguments], capture_output=True, text=True)
+    done = start(*arguments)
     assert done.returncode == exit_code, (arguments, done.returncode, done.stderr[:500])
     return done
 
@@ -93,21 +98,30 @@ def check_abbreviations():
 
 
 def check_pairs():
-    tables = [("", old.FACTORS), *old.PRODUCT_FACTORS.items()]
+    tables = [("", old.FACTORS)]
+    tables += [(name or "(no product)", table) for name, table in old.PRODUCT_FACTORS.items()]
     entries = [(name, *pair, factor) for name, table in tables for pair, factor in table.items()]
 
     # With no definitions, nearly every pair is refused, and still has to be listed.
     Path("empty.txt").touch()
     for units in PROJECT / "units.txt", "empty.txt":
-        lines = run("compare", "--units", units, exit_code=1).stdout.splitlines()[1:-2]
-        for line, entry in zip(lines, entries, strict=True):
-            words = " ".join(map(str, entry)).split()
-            assert line.split()[: len(words)] == words, (line, entry)
+        done = start("compare", "--units", units)
+        _, *lines, _, total = done.stdout.splitlines()
+        assert total.startswith(f"{len(entries)} pair"), total
+        is_clean = ": 0 wrong" in total and total.endswith(" 0 refused")
+        assert done.returncode == (0 if is_clean else 1), (done.returncode, total)
 
-    # `loops` leaves out an entry that's never looked up, as one under "kg" is. This table has none.
-    for product, source, target, factor in entries:
-        assert (old.resolve(source), old.resolve(target)) == (source, target), (source, target)
-        assert old.factor(source, target, product) == factor, (product, source, target)
+        rows = [line.split() for line in lines]
+        for *names, factor in entries:
+            words = " ".join(names).split()
+            row = rows.pop(0)
+            assert row[: len(words)] == words, (row, names)
+            assert Fraction(row[len(words)]) == Fraction(str(factor)), (row, factor)
+
+            # A pair of a dated product has a further row for each later run of days.
+            while rows and "from" in rows[0] and rows[0][: len(words) + 1] == row[: len(words) + 1]:
+                rows.pop(0)
+        assert not rows, rows
 
 
 check_every_unit_is_placed()

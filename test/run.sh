@@ -19,7 +19,7 @@ expect_text() {
 }
 
 project=$(dirname "$0")/..
-cp "$project/units.txt" .
+cp "$project/testdata/units.txt" .
 
 expect_exit 0 "$PROGRAM" convert 1 'Fl. Oz.' ml
 expect_text out '1 fluid ounce = 29.57353 millilitre (exactly 29.5735295625)'
