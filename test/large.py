@@ -126,7 +126,20 @@ def check_long_loop():
     assert lines[-1].split()[:3] == ["=", "1.0002", "kilogram"], lines[-1]
 
 
+def check_density_per_pack():
+    # Each pack is given by the two before it, so there are exponentially many ways to read the last.
+    packs = "".join(f"u{n} = u{n - 1}\nu{n} = u{n - 2}\n" for n in range(2, CHAIN + 1))
+    weighed = f"[p]\ndensity = 2 kg/u{CHAIN}\nu0 = 2 kg\nu1 = u0\n{packs}"
+    Path("units.txt").write_text(weighed)
+    assert "a weight over a volume" in run("check", exit_code=1).stderr
+
+    Path("units.txt").write_text(weighed + "u0 = 4 l\n")
+    answer = run("convert", "1", "l", "kg", "--product", "p", exit_code=0).stdout
+    assert answer == "1 litre = 0.5 kilogram\n", answer
+
+
 check_many_orders()
 check_dated_orders()
 check_shared_packs()
 check_long_loop()
+check_density_per_pack()
