@@ -1,13 +1,7 @@
 # Notes
 
 ## Open questions
-- **Should a shared pack bring the other product's density?** Packs "convert just as the other's do",
-  but rule 2 outranks that. So a shared drum of 200 l has no weight until the product has a density
-  of its own. If the other gives its drum both ways, as 200 l and as 183.2 kg, both lines are shared,
-  and the file is refused unless the product's own density agrees with them.
-- **Is a general unit a pack, if a product's line has it on the left?** We take "any unit, except
-  the each" as it stands. So `dozen = 684 g` is shared, and gives the size of a piece, as
-  `tray = 30 each` beside `tray = 1710 g` does. A product with another piece size is then refused.
+None.
 
 ## Rules that must always hold
 1. On every day, and with no date, converting to another unit and back gives exactly the original
@@ -53,6 +47,8 @@
 - Of several lines that are always idle, the one that the others wait for is blamed.
 - The words `packs as` are matched as a name is. Once a bracket follows them, the line is never a
   definition, and anything but a comment after the name, such as a date, makes it unreadable.
+- If the other product gives a pack both ways, as 200 l and as 183.2 kg, both lines are shared. The
+  file is then refused unless the sharer's own density agrees with them.
 - A shared line is idle, or not, by the units of the product that shares it. So a shared pallet of
   sacks holds that product's own sacks on a day when the other has none. A shared line may be idle
   on all the days that it's shared, since it's used where it's written.

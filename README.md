@@ -60,8 +60,10 @@ quietly with 141.
     each = 2 oz
 
 The base units are the kilogram, the metre, the each and the second, and the litre is built in.
-Lines may come in any order within their section, and a unit may be defined more than once if the
-definitions agree. Add `drum = 190 kg` below the olive oil's drum, and the file is refused:
+Products' sections may come in any order, and so may the lines within any section. A density may be
+given per pack, as in `density = 183.2 kg/drum`, if a line gives that pack's volume. A unit may be
+defined more than once if the definitions agree. Add `drum = 190 kg` below the olive oil's drum, and
+the file is refused:
 
     untangle: units.txt: line 9: these definitions contradict each other
         1 drum
@@ -102,7 +104,8 @@ each pair once, by its worst row.
 
 ## Shared packs
 A `packs as` line gives a product all the packs of another, which may stand anywhere in the file. A
-pack is any unit, except the each, that the other product's own lines define.
+pack is any unit, except the each, that the other product's own lines define. That includes a general
+unit on the left of one, as in `dozen = 684 g`.
 
     [sunflower oil]
     packs as [olive oil]      # the same bottles, cases and drums
@@ -129,11 +132,21 @@ The file is refused (exit 1) if the named product has no heading, is the product
   a weight, though the two don't contradict each other.
 - **A misspelled name isn't refused.** On a line's left it defines a new unit, which contradicts
   nothing. As the heading of an optional column, it's ignored like any extra column.
+- **A new name and its plural are separate units.** Only the old module's units have plurals, so
+  `box = 1 kg` beside `2 boxes = 5 kg` is accepted.
+- **Shared lines can give a sharer the other's piece size.** `dozen = 684 g` does, and so does
+  `tray = 30 each` beside `tray = 1710 g`. A sharer with another piece size is then refused.
+- **A density converts a length, as a thickness, to a weight per area.** So 1 mm of honey is
+  1420 gsm, and an order with those units by mistake isn't refused.
 - **A circle of lines isn't idle.** `pallet = 40 sacks` beside `sack = 1/40 pallet` is refused if
   there's a day when nothing else gives either of them a size.
+- **A tangle of compound lines can be slow to check,** if a density or a piece size rests on it. Twelve
+  packs that are each defined three times by products of the others took 12 seconds to refuse.
 - **An extra column can swallow an order.** Two stray `"` marks in a column that's ignored make one
   cell of all that's between them. If one of their rows is also short of a cell, that can read just
   like a note of two lines, and an order is left out with no warning.
+- **A properly quoted cell can stop `orders`.** It does if it leaves two lines that each have a whole
+  row's commas, as a long address may, since stray quote marks look just the same.
 - **`loops` doesn't show every loop,** since a table can have exponentially many. It shows the
   shortest that each entry closes with the entries before it, if that doesn't return to its start.
   If none is shown, then no chain of any length fails.
@@ -181,6 +194,8 @@ other than 1, and that reducing a fraction leaves no remainder.
 - That definitions that agree are accepted, within the limits in NOTES.md, that a contradiction is
   refused with a real loop, and that a product has no unit or piece size that its lines don't give.
   The tests use made-up shops whose true sizes are known, and work out each loop again.
+- That the order of lines, sections and `packs as` lines decides neither acceptance nor a quantity,
+  and which densities per pack are accepted. The tests shuffle made-up files.
 - That just the idle lines are left out, that one that's always idle is refused, and that a fault and
   its loop belong to the day that's named. These and `compare`'s runs are tested against models that
   take one day at a time.
@@ -191,7 +206,9 @@ other than 1, and that reducing a fraction leaves no remainder.
 - The old table's loops, against a search of every chain in small tables, for each product, and
   which entries the old module never looks up.
 - That no order is lost in reading a CSV, even with stray quote marks, but for the gap in an extra
-  column (see Limits).
+  column (see Limits). Also that headings are matched, and that extra columns change nothing.
+- That edited factors and products can be released. slow/edited_release.py tries that, and has to be
+  run by hand, since it takes minutes.
 - Reading the files, the days and the command line, which heading a line is under, matching a name
   however it's typed, passing the right product, day and units to a conversion, and where
   "too large" begins.
