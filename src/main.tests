@@ -18,6 +18,22 @@ fn stops(exit_code: u8, message: Str) -> CommandResult {
   CommandResult { exit_code, stderr: "untangle: {message}\n" }
 }
 
+// Runs `orders` on a file with this text.
+fn run_orders(file: Str, options: Str = "") -> CommandResult {
+  write_file("orders.csv", file)
+  run_command("orders orders.csv {options}")
+}
+
+const flour_packs = """
+  pound = 0.45359237 kg
+  [flour]
+  pallet = 40 sacks
+  [flour] from 2024-03-01
+  sack = 25 kg
+  [flour] until 2024-02-29  # the old mill
+  sack = 50 lb
+  """
+
 test "a quantity is converted, and its exact value is shown if it was rounded" with scenarios {
   with_tool(() => {
     expect run_command("convert 2 cs l --product 'Olive Oil'") == prints("2 case = 18 litre")
@@ -160,15 +176,12 @@ const sample_orders: [u8] = embed "../examples/orders.csv"
 
 test "past orders are reconverted, and the exit code says whether any needs a look" with scenarios {
   with_tool(() => {
-    write_file("sample.csv", sample_orders)
-    result = run_command("orders sample.csv")
+    result = run_orders(sample_orders.utf8_lossy())
     expect result.exit_code == 1
     expect result.stdout.ends_with("533.69 overcharged, 1157.82 undercharged, net -624.13\n")
 
-    write_file("good.csv", "order,quantity,from,to\nA,3,dz,ea\n")
-    expect run_command("orders good.csv").exit_code == 0
-    write_file("bad.csv", "order,quantity,from\nA,3,dz\n")
-    expect run_command("orders bad.csv").exit_code == 2
+    expect run_orders("order,quantity,from,to\nA,3,dz,ea\n").exit_code == 0
+    expect run_orders("order,quantity,from\nA,3,dz\n").exit_code == 2
   })
 }
 
@@ -176,12 +189,12 @@ test "an order that's off by 0.1% is rounding, unless --tolerance says less" wit
   with_tool(() => {
     // The old table has 1 kg to the litre.
     write_file("units.txt", "[at]\ndensity = 1000/1001 kg/l\n[over]\ndensity = 0.999 kg/l")
-    write_file("at.csv", "order,product,quantity,from,to\nA,at,1,l,kg\n")
-    write_file("over.csv", "order,product,quantity,from,to\nA,over,1,l,kg\n")
-    expect run_command("orders at.csv").exit_code == 0
-    expect run_command("orders over.csv").exit_code == 1
-    expect run_command("orders at.csv --tolerance 0.09").exit_code == 1
-    expect run_command("orders over.csv --tolerance 0.11").exit_code == 0
+    at = "order,product,quantity,from,to\nA,at,1,l,kg\n"
+    over = "order,product,quantity,from,to\nA,over,1,l,kg\n"
+    expect run_orders(at).exit_code == 0
+    expect run_orders(over).exit_code == 1
+    expect run_orders(at, "--tolerance 0.09").exit_code == 1
+    expect run_orders(over, "--tolerance 0.11").exit_code == 0
   })
 }
 
@@ -194,53 +207,43 @@ test "compare only fails the run for a pair that's wrong" {
 
 test "a unit cell that swallows the next order stops the run" with scenarios {
   with_tool(() => {
-    write_file(
-      "orders.csv",
-      """
-        order,product,quantity,from,to,price
-        A,rope,5,",ft
-        B,rope,6,",ft,1
-        C,rope,7,in,ft,1
-        """,
-    )
-    result = run_command("orders orders.csv")
+    result = run_orders("""
+      order,product,quantity,from,to,price
+      A,rope,5,",ft
+      B,rope,6,",ft,1
+      C,rope,7,in,ft,1
+      """)
+
     expect result.exit_code == 2 and result.stdout == ""
     expect result.stderr.contains("runs into the next row")
   })
 }
 
-test "so does a product cell" with scenarios {
+test "a product cell that swallows the next order stops the run" with scenarios {
   with_tool(() => {
     write_file("units.txt", "inch = 0.0254 m\n")
-    write_file(
-      "orders.csv",
-      """
-        order,product,quantity,from,to,price
-        A,rope,1,m,m,1
-        B,",5,m,m
-        C,",6,m,m,1
-        D,rope,7,m,m,1
-        """,
-    )
-    expect run_command("orders orders.csv") == stops(
+    result = run_orders("""
+      order,product,quantity,from,to,price
+      A,rope,1,m,m,1
+      B,",5,m,m
+      C,",6,m,m,1
+      D,rope,7,m,m,1
+      """)
+
+    expect result == stops(
       2,
       "orders.csv: product: runs into the next row. Write the product out, and not a ditto mark, on line 3",
     )
   })
 }
 
-// Runs `orders` on a file that has these lines.
-fn run_orders(lines: [Str]) -> CommandResult {
-  write_file("orders.csv", "{lines.join("\n")}\n")
-  run_command("orders orders.csv")
-}
-
 const tons = "pound = 0.45359237 kg\nton = 2000 lb\n1000 g = 1 kg\n"
 
-test "so does an order cell, though it may have commas on one line" with scenarios {
+test "an order cell may have commas on one line, but may not swallow the next order"
+    with scenarios {
   with_tool(() => {
     write_file("units.txt", tons)
-    expect run_orders(["order,product,quantity,from,to", `"PO-1, items 1, 2, 3",salt,6,kg,g`])
+    expect run_orders("order,product,quantity,from,to\n\"PO-1, items 1, 2, 3\",salt,6,kg,g\n")
       == prints("""
         order                product  ordered  to   old   new  overcharge  verdict
         PO-1, items 1, 2, 3  salt     6 kg     g   6000  6000              exact
@@ -248,16 +251,18 @@ test "so does an order cell, though it may have commas on one line" with scenari
         1 order: 0 wrong, 0 rounding, 1 exact, 0 refused, 0 not compared
         """)
 
-    expect run_orders([
-      "order,product,quantity,from,to,price",
-      "PO-1,salt,1,kg,g,1",
-      `",salt,5,tn,kg`,
-      `",salt,6,kg,g,1`,
-    ])
-      == stops(
-        2,
-        "orders.csv: order: runs into the next row. Write the order out, and not a ditto mark, on line 3",
-      )
+    result = run_orders("""
+      order,product,quantity,from,to,price
+      PO-1,salt,1,kg,g,1
+      ",salt,5,tn,kg
+      ",salt,6,kg,g,1
+
+      """)
+
+    expect result == stops(
+      2,
+      "orders.csv: order: runs into the next row. Write the order out, and not a ditto mark, on line 3",
+    )
   })
 }
 
@@ -267,11 +272,13 @@ test "a heading is matched despite a no-break space or an invisible character" w
       "units.txt",
       "[olive oil]\ndrum = 200 l\n[olive oil] from 2024-01-01\ndensity = 0.916 kg/l\n",
     )
-    result = run_orders([
-      "order,Date\u{200b},product\u{a0},\u{a0}Quantity,from,to,price\u{a0},unit price",
-      "A,2024-03-01,olive oil,200,l,kg,2,9",
-      "B,2024-03-01,olive oil,6,drums,kg,7.80,9",
-    ])
+    result = run_orders("""
+      order,Date\u{200b},product\u{a0},\u{a0}Quantity,from,to,price\u{a0},unit price
+      A,2024-03-01,olive oil,200,l,kg,2,9
+      B,2024-03-01,olive oil,6,drums,kg,7.80,9
+
+      """)
+
     expect result.exit_code == 1
     expect result.stdout == """
       order  date        product    ordered  to    old     new  overcharge  verdict
@@ -288,10 +295,9 @@ test "a heading is matched despite a no-break space or an invisible character" w
 test "extra columns may share a heading, but ours may not" with scenarios {
   with_tool(() => {
     write_file("units.txt", tons)
-    result = run_orders([
-      "order,product,quantity,from,to,note,note, , ",
-      "PO-1,salt,5,tn,kg,urgent,paid,a,b",
-    ])
+    result = run_orders(
+      "order,product,quantity,from,to,note,note, , \nPO-1,salt,5,tn,kg,urgent,paid,a,b\n"
+    )
     expect result.exit_code == 1
     expect result.stdout == """
       order  product  ordered  to   old        new  overcharge  verdict
@@ -301,24 +307,14 @@ test "extra columns may share a heading, but ours may not" with scenarios {
 
       """
 
-    expect run_orders(["order,product,quantity,from,to,price,Price\u{a0}", "PO-1,salt,5,tn,kg,1,2"])
+    expect run_orders("order,product,quantity,from,to,price,Price\u{a0}\nPO-1,salt,5,tn,kg,1,2\n")
       == stops(2, "orders.csv: price: two columns have this heading, on line 1")
   })
 }
 
-const two_sacks = """
-  pound = 0.45359237 kg
-  [flour]
-  pallet = 40 sacks
-  [flour] from 2024-03-01
-  sack = 25 kg
-  [flour] until 2024-02-29  # the old mill
-  sack = 50 lb
-  """
-
 test "a quantity is converted by the pack of its day, and no day is guessed" with scenarios {
   with_tool(() => {
-    write_file("units.txt", two_sacks)
+    write_file("units.txt", flour_packs)
     pallets = "convert 3 pallets lb --product flour"
     expect run_command("{pallets} --on 2024-02-29") == prints("3 pallet = 6000 pound")
     expect run_command("convert 3 pallets kg --product flour --on 2024-03-01")
@@ -405,21 +401,18 @@ test "each order is judged by the pack of its day" with scenarios {
         density = 0.916 kg/l
         """,
     )
-    write_file(
-      "orders.csv",
-      """
-        order,date,product,quantity,from,to,price
-        A,2024-01-31,flour,120,sacks,lb,0.42
-        B,2024-03-01,flour,120,sacks,lb,0.42
-        C,2024-02-15,flour,2,pallets,kg,0.90
-        D,03/04/2024,flour,120,sacks,lb,0.42
-        E,2022-12-31,olive oil,6,drums,kg,7.80
-        F,2023-01-01,olive oil,6,drums,kg,7.80
-        G,,olive oil,6,drums,l,7.10
-        H,2024-02-15,glycerine,200,l,kg,2.35
-        """,
-    )
-    result = run_command("orders orders.csv")
+    result = run_orders("""
+      order,date,product,quantity,from,to,price
+      A,2024-01-31,flour,120,sacks,lb,0.42
+      B,2024-03-01,flour,120,sacks,lb,0.42
+      C,2024-02-15,flour,2,pallets,kg,0.90
+      D,03/04/2024,flour,120,sacks,lb,0.42
+      E,2022-12-31,olive oil,6,drums,kg,7.80
+      F,2023-01-01,olive oil,6,drums,kg,7.80
+      G,,olive oil,6,drums,l,7.10
+      H,2024-02-15,glycerine,200,l,kg,2.35
+      """)
+
     expect result.exit_code == 1
     expect result.stdout == """
       order  date        product    ordered    to   old         new  overcharge  verdict
@@ -442,40 +435,18 @@ test "each order is judged by the pack of its day" with scenarios {
 test "a date column is shown even if it has no dates, however it's headed" with scenarios {
   with_tool(() => {
     rows = each("", "dz,ea,3,,A\n")
-    write_file("orders.csv", "from,to,quantity, Date ,order\n{rows}")
-    result = run_command("orders orders.csv")
+    result = run_orders("from,to,quantity, Date ,order\n{rows}")
     expect result.exit_code == 0 and result.stdout.starts_with("order  date  product  ordered")
   })
 }
 
-const changing_packs = """
-  1000 gram = 1 kilogram
-  tonne = 1000 kilogram
-  pound = 0.45359237 kilogram
-  16 ounce = 1 pound
-  hundredweight = 100 pound
-  ton = 2000 pound
-  100 centimetre = 1 metre
-  1000 millimetre = 1 metre
-  inch = 2.54 centimetre
-  foot = 12 inch
-  yard = 3 foot
-  square metre = metre^2
-  square foot = foot^2
-  square yard = yard^2
-  1000 millilitre = 1 litre
-  cubic metre = metre^3
-  cubic foot = foot^3
-  gallon = 231 inch^3
-  4 quart = 1 gallon
-  2 pint = 1 quart
-  16 fluid ounce = 1 pint
-  gsm = gram/metre^2
-  osy = ounce/yard^2
-  dozen = 12 each
-  gross = 12 dozen
-  minute = 60 second
-  hour = 60 minute
+// The sample's general lines, with products whose packs change.
+fn changing_packs() -> Text {
+  (general, _) = sample_units.utf8_lossy().cut_text("\n[")
+  "{general}\n{changing_products}"
+}
+
+const changing_products = """
   [olive oil]
   density = 0.916 kg/l
   bottle = 750 ml
@@ -508,7 +479,7 @@ const changing_packs = """
 
 test "compare shows when each old factor went stale" with scenarios {
   with_tool(() => {
-    write_file("units.txt", changing_packs)
+    write_file("units.txt", changing_packs())
     result = run_command("compare")
     expect result.exit_code == 1
     expect result.stdout == """
@@ -573,16 +544,6 @@ test "compare shows when each old factor went stale" with scenarios {
       """
   })
 }
-
-const flour_packs = """
-  pound = 0.45359237 kg
-  [flour]
-  pallet = 40 sacks
-  [flour] until 2024-02-29
-  sack = 50 lb
-  [flour] from 2024-03-01
-  sack = 25 kg
-  """
 
 test "a product that can't be shared from is refused, with the line and the name" with scenarios {
   with_tool(() => {
@@ -703,20 +664,17 @@ test "an order is judged by the packs that are shared on its day" with scenarios
         packs as [flour]
         """,
     )
-    write_file(
-      "orders.csv",
-      """
-        order,date,product,quantity,from,to
-        A,2024-02-29,flour,2,sacks,lb
-        B,2024-02-29,rye,2,pallets,lb
-        C,2024-03-01,rye,2,pallets,kg
-        D,,rye,2,sacks,kg
-        E,2024-05-31,spelt,2,sacks,kg
-        F,2024-06-01,spelt,2,sacks,kg
-        G,2024-05-31,spelt,2,pallets,kg
-        """,
-    )
-    result = run_command("orders orders.csv")
+    result = run_orders("""
+      order,date,product,quantity,from,to
+      A,2024-02-29,flour,2,sacks,lb
+      B,2024-02-29,rye,2,pallets,lb
+      C,2024-03-01,rye,2,pallets,kg
+      D,,rye,2,sacks,kg
+      E,2024-05-31,spelt,2,sacks,kg
+      F,2024-06-01,spelt,2,sacks,kg
+      G,2024-05-31,spelt,2,pallets,kg
+      """)
+
     expect result.exit_code == 1
     expect result.stdout == """
       order  date        product  ordered    to  old   new  overcharge  verdict
@@ -736,8 +694,8 @@ test "an order is judged by the packs that are shared on its day" with scenarios
 
 test "compare treats shared packs as it does a product's own" with scenarios {
   with_tool(() => {
-    write_file("own", changing_packs)
-    write_file("shared", "{changing_packs.replace("[flour]", "[rye]")}\n[flour]\npacks as [rye]")
+    write_file("own", changing_packs())
+    write_file("shared", "{changing_packs().replace("[flour]", "[rye]")}\n[flour]\npacks as [rye]")
     expect run_command("compare --units shared") == run_command("compare --units own")
   })
 }
@@ -763,7 +721,8 @@ test "a density may be given per pack, whichever of the pack's lines is first" w
   })
 }
 
-test "even if the pack's weight is shared and dated" with scenarios {
+test "a density may be given per pack, even if the pack's weight is shared and dated"
+    with scenarios {
   with_tool(() => {
     write_file(
       "units.txt",
