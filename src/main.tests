@@ -1,4 +1,6 @@
 // These tests run the real main, with the real Python and sample factors, on a simulated machine.
+// Those of `check`, `convert` and `orders` are in files such as check_command.tests, which share
+// the helpers here.
 import server/scenarios { CommandResult, run_command, start_command, write_file }
 import ./old_table { Entry }
 import ./sample_table { Sample }
@@ -6,7 +8,6 @@ import ./sample_table { Sample }
 with OldTable = Sample {}
 
 const sample_units: [u8] = embed "../testdata/units.txt"
-const team_units: [u8] = embed "../units.txt"
 
 pub fn with_tool(scene: fn()) {
   scenarios.run(main, autostart: false, files: [("units.txt", sample_units)], scene)
@@ -28,56 +29,18 @@ pub const flour_packs = """
   sack = 50 lb
   """
 
-test "a quantity is converted, and its exact value is shown if it was rounded" with scenarios {
-  with_tool(() => {
-    expect run_command("convert 2 cs l --product 'Olive Oil'") == prints("2 case = 18 litre")
-    expect run_command("convert -1 gal l")
-      == prints("-1 gallon = -3.785412 litre (exactly -3.785411784)")
-    expect run_command("convert 3 gal/min l/s --places 2")
-      == prints("3 gallon/minute = 0.19 litre/second (exactly 0.1892705892)")
-  })
-}
+pub const two_oils = """
+  1000 ml = 1 l
+  [olive oil]
+  density = 0.916 kg/l
+  bottle = 750 ml
+  case = 12 bottles
+  drum = 200 l
+  [sunflower oil]
+  packs as [olive oil]
+  """
 
-test "the exact value converts back to the original" with scenarios {
-  with_tool(() => {
-    expect run_command("convert 5 kg lbs")
-      == prints("5 kilogram = 11.023113 pound (exactly 500000000/45359237)")
-    expect run_command("convert 500000000/45359237 lbs kg")
-      == prints("500000000/45359237 pound = 5 kilogram")
-  })
-}
-
-test "a conversion that can't be made exits with 1" with scenarios {
-  with_tool(() => {
-    expect run_command("convert 1 kg l --product flour")
-      == stops(1, "can't convert kg to l for flour: needs the product's density")
-    expect run_command("convert 1 kg m")
-      == stops(1, "can't convert kg to m: different kinds of unit")
-    expect run_command("convert 1 cs kg")
-      == stops(1, `can't convert cs to kg: nothing defines "case"`)
-    expect run_command("convert 1 kg/ g") == stops(1, `can't convert kg/ to g: "kg/" isn't a unit`)
-  })
-}
-
-test "the team's own definitions agree" with scenarios {
-  with_tool(() => {
-    write_file("units.txt", team_units)
-    expect run_command("check") == prints("The definitions agree.")
-  })
-}
-
-test "contradictory definitions convert nothing" with scenarios {
-  with_tool(() => {
-    expect run_command("check") == prints("The definitions agree.")
-    write_file("bad", "lb = 0.45359237 kg\nkg = 2.2 lb")
-    expect run_command("{each("check", "convert 1 m m")} --units bad") == stops(1, """
-      bad: line 2: these definitions contradict each other
-          1 kilogram
-        = 2.2 pound             line 2: kg = 2.2 lb
-        = 0.997903214 kilogram  line 1: lb = 0.45359237 kg
-      """)
-  })
-}
+// ## Input and output
 
 test "input that can't be read exits with 2" with scenarios {
   with_tool(() => {
@@ -97,6 +60,8 @@ test "a reader that goes away ends the tool with 141" with scenarios {
   })
 }
 
+// ## compare
+
 test "every pair of the old table is compared" with scenarios {
   with_tool(() => {
     result = run_command("compare")
@@ -107,141 +72,11 @@ test "every pair of the old table is compared" with scenarios {
   })
 }
 
-test "loops need no definitions, and only fail the run beyond the tolerance" with scenarios {
-  scenarios.run(main, autostart: false, () => {
-    result = run_command("loops")
-    expect result.exit_code == 1
-      and result.stdout.ends_with("10 failing loops: 9 wrong, 1 rounding\n")
-    expect result.stdout.starts_with("1 case of copy paper comes back off by -50% (wrong)\n")
-    expect run_command("loops --tolerance 50").exit_code == 0
-  })
-}
-
-fn loops_in(entries: [Entry]) -> Output {
-  OldTable.entries.answer_next(entries)
-  find_loops(Audit { tolerance: none })
-}
-
-test "entries that the old module never looks up make no loop" {
-  (product, pound) = each(("", "lb"), ("Flour", "pound"))
-  expect loops_in([
-    Entry { product, source: "kilogram", target: pound, factor: "2.2" },
-    Entry { product, source: pound, target: "kilogram", factor: "0.5" },
-  ]) == Output { text: "Every chain of old conversions returns to its start.\n" }
-}
-
-// What someone might type as a key of the old table, and whether the old module would ever find it.
-table UnitKey  | text: Str  | is_found: Bool {
-  kilogram     | "kilogram" | true
-  pound        | "pound"    | true
-  sack         | "sack"     | true
-  abbreviation | "kg"       | false
-  capital      | "Pound"    | false
-  plural       | "sacks"    | false
-  unknown      | "stone"    | false
-}
-
-table ProductKey | text: Str | is_found: Bool {
-  general        | ""        | true
-  flour          | "flour"   | true
-  capital        | "Flour"   | false
-  padded         | "flour "  | false
-}
-
-type Keys = (ProductKey, UnitKey, UnitKey)
-
-fn entry_at(keys: Keys, is_double: Bool) -> Entry {
-  (product, source, target) = keys
-  factor = if is_double { "2" } else { "1" }
-  Entry { product: product.text, source: source.text, target: target.text, factor }
-}
-
-test "the loops are those of just the entries that the old module finds" (drawn: Map<Keys, Bool>) {
-  var found = copy drawn
-  found.retain(
-    ((product, source, target), _) => product.is_found and source.is_found and target.is_found
-  )
-  OldTable.entries.answer_next(found.map(entry_at))
-  expected = loops.report(loops.failing(load_pairs()), Audit { tolerance: none }.percent())
-  expect loops_in(drawn.map(entry_at)).text == expected
-}
-
 test "compare only fails the run for a pair that's wrong" {
   catalog = Catalog.of(Definitions.read("lb = 0.45359237 kg"))
   (factor, is_wrong) = each(("0.45359237", false), ("0.4536", false), ("0.45", true))
   OldTable.entries.answer_next([Entry { product: "", source: "pound", target: "kilogram", factor }])
   expect compare(catalog, Audit { tolerance: none }).has_problems == is_wrong
-}
-
-test "a quantity is converted by the pack of its day, and no day is guessed" with scenarios {
-  with_tool(() => {
-    write_file("units.txt", flour_packs)
-    pallets = "convert 3 pallets lb --product flour"
-    expect run_command("{pallets} --on 2024-02-29") == prints("3 pallet = 6000 pound")
-    expect run_command("convert 3 pallets kg --product flour --on 2024-03-01")
-      == prints("3 pallet = 3000 kilogram")
-    expect run_command(pallets) == stops(
-      1,
-      `can't convert pallets to lb for flour: nothing defines "pallet" (no YYYY-MM-DD date)`,
-    )
-  })
-}
-
-test "only a dated product's refusal ends with its day" with scenarios {
-  with_tool(() => {
-    write_file("units.txt", "[salt]\nsack = 20 kg\n[flour] from 2024-03-01")
-    expect run_command("convert 1 kg l --product Flour --on 2024-02-15")
-      == stops(1, "can't convert kg to l for Flour: needs the product's density (on 2024-02-15)")
-    expect run_command("convert 1 kg l --product salt --on 2024-02-15")
-      == stops(1, "can't convert kg to l for salt: needs the product's density")
-  })
-}
-
-test "a contradiction on one day refuses the whole file" with scenarios {
-  with_tool(() => {
-    write_file(
-      "units.txt",
-      """
-        pound = 0.45359237 kg
-        [flour] until 2024-03-01
-        sack = 50 lb
-        [flour] from 2024-03-01
-        sack = 25 kg
-        """,
-    )
-    expect run_command(each("check", "convert 1 kg lb --on 2020-01-01")) == stops(1, """
-      units.txt: line 5: these definitions contradict each other (on 2024-03-01)
-          1 sack
-        = 25 kilogram                line 5: sack = 25 kg
-        = 2500000000/45359237 pound  line 1: pound = 0.45359237 kg
-        = 50000000/45359237 sack     line 3: sack = 50 lb
-      """)
-  })
-}
-
-test "a line that's always idle is refused as undefined" with scenarios {
-  with_tool(() => {
-    write_file(
-      "units.txt",
-      "[flour] until 2023-12-31\npallet = 40 sacks\n[flour] from 2024-01-01\nsack = 25 kg\n",
-    )
-    expect run_command("check")
-      == stops(1, `units.txt: line 2: nothing defines "sack" (on 2023-12-31)`)
-  })
-}
-
-test "a day that isn't real exits with 2" with scenarios {
-  with_tool(() => {
-    for day in ["2023-02-29", "2024-3-1", "''"] {
-      expect run_command("convert 1 kg g --on {day}").exit_code == 2
-    }
-
-    write_file("units.txt", "[flour] from 2023-02-29\nsack = 25 kg\n")
-    expect run_command("check") == stops(
-      2,
-      "units.txt: line 1: expected real days in order, as in: [flour] from 2024-03-01 until 2024-12-31",
-    )
-  })
 }
 
 // The sample's general lines, with products whose packs change.
@@ -349,111 +184,6 @@ test "compare shows when each old factor went stale" with scenarios {
   })
 }
 
-test "a product that can't be shared from is refused, with the line and the name" with scenarios {
-  with_tool(() => {
-    write_file("units.txt", "{flour_packs}\n[rye]\npacks as [flower]\n")
-    expect run_command("check") == stops(
-      1,
-      "units.txt: line 9: [rye] can't share the packs of [flower]: no heading has that name",
-    )
-    write_file("units.txt", "{flour_packs}\n[rye]\npacks as [flour]\n[spelt]\npacks as [rye]\n")
-    expect run_command("check") == stops(
-      1,
-      `units.txt: line 11: [spelt] can't share the packs of [rye]: that product has a "packs as" line of its own`,
-    )
-  })
-}
-
-test "a packs as line that can't be read exits with 2" with scenarios {
-  with_tool(() => {
-    write_file("units.txt", "{flour_packs}\n[rye]\npacks as flour\n")
-    expect run_command("check") == stops(
-      2,
-      "units.txt: line 9: expected one product in brackets, as in: packs as [olive oil]",
-    )
-    write_file("units.txt", "packs as [flour]\n{flour_packs}")
-    expect run_command("check")
-      == stops(2, `units.txt: line 1: a "packs as" line has to be under a product's heading`)
-  })
-}
-
-const two_oils = """
-  1000 ml = 1 l
-  [olive oil]
-  density = 0.916 kg/l
-  bottle = 750 ml
-  case = 12 bottles
-  drum = 200 l
-  [sunflower oil]
-  packs as [olive oil]
-  """
-
-test "a product converts by the packs that it shares, as they're written now" with scenarios {
-  with_tool(() => {
-    cases = "convert 2 cases l --product 'sunflower oil'"
-    write_file("units.txt", two_oils)
-    expect run_command(cases) == prints("2 case = 18 litre")
-    write_file("units.txt", two_oils.replace("750 ml", "500 ml"))
-    expect run_command(cases) == prints("2 case = 12 litre")
-  })
-}
-
-test "a product may share from several below it, and build on their packs" with scenarios {
-  with_tool(() => {
-    write_file(
-      "units.txt",
-      """
-        1000 ml = 1 l
-        [vinegar]
-        pallet = 50 cases
-        packs as [Olive  Oil]  # the same bottler
-        packs as [brine]
-        [olive oil]
-        bottle = 750 ml
-        case = 12 bottles
-        [brine]
-        tub = 20 l
-        """,
-    )
-    expect run_command("convert 2 pallets tub --product vinegar") == prints("2 pallet = 45 tub")
-  })
-}
-
-test "a shared pack holds the product's own pieces" with scenarios {
-  with_tool(() => {
-    write_file(
-      "units.txt",
-      """
-        1000 g = 1 kg
-        [eggs]
-        each = 57 g
-        tray = 30 each
-        case = 12 trays
-        [duck eggs]
-        packs as [eggs]
-        each = 70 g
-        """,
-    )
-    expect run_command("convert 1 case kg --product 'duck eggs'")
-      == prints("1 case = 25.2 kilogram")
-  })
-}
-
-test "a shared pack can't be overridden, and the loop has each line where it's written"
-    with scenarios {
-  with_tool(() => {
-    write_file("units.txt", "{two_oils}\ncase = 10 l\n")
-    expect run_command("check") == stops(1, """
-      units.txt: line 9: these definitions contradict each other
-          1 case
-        = 10 litre          line 9: case = 10 l
-        = 10000 millilitre  line 1: 1000 ml = 1 l
-        = 40/3 bottle       line 4: bottle = 750 ml
-        = 10/9 case         line 5: case = 12 bottles
-      """)
-  })
-}
-
 test "compare treats shared packs as it does a product's own" with scenarios {
   with_tool(() => {
     write_file("own", changing_packs())
@@ -462,42 +192,63 @@ test "compare treats shared packs as it does a product's own" with scenarios {
   })
 }
 
-const drums = "[syrup]\ndrum = 260 kg\ndrum = 200 l\n"
+// ## loops
 
-test "a density may be given per pack, whichever of the pack's lines is first" with scenarios {
-  with_tool(() => {
-    write_file("units.txt", "{drums}density = 260 kg/drum\n")
-    expect run_command("convert 1 l kg --product syrup") == prints("1 litre = 1.3 kilogram")
-
-    write_file("units.txt", "{drums}density = 270 kg/drum\n")
-    expect run_command("check") == stops(1, """
-      units.txt: line 4: these definitions contradict each other
-          1 drum
-        = 270 kilogram  line 4: density = 270 kg/drum
-        = 27/26 drum    line 2: drum = 260 kg
-      """)
-
-    write_file("units.txt", "[syrup]\ndrum = 260 kg\ndensity = 260 kg/drum\n")
-    expect run_command("check")
-      == stops(1, "units.txt: line 3: a density is a weight over a volume, as in 0.916 kg/l")
+test "loops need no definitions, and only fail the run beyond the tolerance" with scenarios {
+  scenarios.run(main, autostart: false, () => {
+    result = run_command("loops")
+    expect result.exit_code == 1
+      and result.stdout.ends_with("10 failing loops: 9 wrong, 1 rounding\n")
+    expect result.stdout.starts_with("1 case of copy paper comes back off by -50% (wrong)\n")
+    expect run_command("loops --tolerance 50").exit_code == 0
   })
 }
 
-test "a density may be given per pack, even if the pack's weight is shared and dated"
-    with scenarios {
-  with_tool(() => {
-    write_file(
-      "units.txt",
-      """
-        [molasses] from 2024-01-01
-        drum = 260 kg
-        [syrup]
-        drum = 200 l
-        density = 260 kg/drum
-        packs as [molasses]
-        """,
-    )
-    expect run_command("convert 50 l kg --product syrup --on 2024-01-01")
-      == prints("50 litre = 65 kilogram")
-  })
+fn loops_in(entries: [Entry]) -> Output {
+  OldTable.entries.answer_next(entries)
+  find_loops(Audit { tolerance: none })
+}
+
+test "entries that the old module never looks up make no loop" {
+  (product, pound) = each(("", "lb"), ("Flour", "pound"))
+  expect loops_in([
+    Entry { product, source: "kilogram", target: pound, factor: "2.2" },
+    Entry { product, source: pound, target: "kilogram", factor: "0.5" },
+  ]) == Output { text: "Every chain of old conversions returns to its start.\n" }
+}
+
+// What someone might type as a key of the old table, and whether the old module would ever find it.
+table UnitKey  | text: Str  | is_found: Bool {
+  kilogram     | "kilogram" | true
+  pound        | "pound"    | true
+  sack         | "sack"     | true
+  abbreviation | "kg"       | false
+  capital      | "Pound"    | false
+  plural       | "sacks"    | false
+  unknown      | "stone"    | false
+}
+
+table ProductKey | text: Str | is_found: Bool {
+  general        | ""        | true
+  flour          | "flour"   | true
+  capital        | "Flour"   | false
+  padded         | "flour "  | false
+}
+
+type Keys = (ProductKey, UnitKey, UnitKey)
+
+fn entry_at(keys: Keys, is_double: Bool) -> Entry {
+  (product, source, target) = keys
+  factor = if is_double { "2" } else { "1" }
+  Entry { product: product.text, source: source.text, target: target.text, factor }
+}
+
+test "the loops are those of just the entries that the old module finds" (drawn: Map<Keys, Bool>) {
+  var found = copy drawn
+  found.retain(
+    ((product, source, target), _) => product.is_found and source.is_found and target.is_found
+  )
+  OldTable.entries.answer_next(found.map(entry_at))
+  expected = loops.report(loops.failing(load_pairs()), Audit { tolerance: none }.percent())
+  expect loops_in(drawn.map(entry_at)).text == expected
 }

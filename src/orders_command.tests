@@ -1,8 +1,8 @@
 // Runs `orders` through the real main.
 import server/scenarios { CommandResult, run_command, write_file }
 import ./main { flour_packs, prints, stops, with_tool }
-import ./sample_table { Sample }
 import ./old_table { OldTable }
+import ./sample_table { Sample }
 
 with OldTable = Sample {}
 
