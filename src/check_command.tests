@@ -24,6 +24,18 @@ test "contradictory definitions convert nothing" with scenarios {
   })
 }
 
+test "of a product's two lines that contradict each other, the later is blamed" with scenarios {
+  with_tool(() => {
+    write_file("units.txt", "[flour]\nsack = 25 kg\nsack = 20 kg\n")
+    expect run_command("check") == stops(1, """
+      units.txt: line 3: these definitions contradict each other
+          1 sack
+        = 20 kilogram  line 3: sack = 20 kg
+        = 0.8 sack     line 2: sack = 25 kg
+      """)
+  })
+}
+
 // ## Dates
 
 test "a contradiction on one day refuses the whole file" with scenarios {

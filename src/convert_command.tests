@@ -35,6 +35,14 @@ test "a conversion that can't be made exits with 1" with scenarios {
 
 // ## Densities
 
+test "a density converts a compound unit" with scenarios {
+  with_tool(() => {
+    write_file("units.txt", "hour = 60 min\nminute = 60 s\n{two_oils}")
+    expect run_command("convert 2 drums/hr kg/min --product 'olive oil' --places 2")
+      == prints("2 drum/hour = 6.11 kilogram/minute (exactly 458/75)")
+  })
+}
+
 const drums = "[syrup]\ndrum = 260 kg\ndrum = 200 l\n"
 
 test "a density may be given per pack, whichever of the pack's lines is first" with scenarios {
@@ -131,6 +139,14 @@ test "a product may share from several below it, and build on their packs" with 
         """,
     )
     expect run_command("convert 2 pallets tub --product vinegar") == prints("2 pallet = 45 tub")
+  })
+}
+
+test "a shared pack doesn't convert to weight by the other product's density" with scenarios {
+  with_tool(() => {
+    write_file("units.txt", two_oils)
+    expect run_command("convert 1 drum kg --product 'sunflower oil'")
+      == stops(1, "can't convert drum to kg for sunflower oil: needs the product's density")
   })
 }
 

@@ -204,6 +204,70 @@ test "loops need no definitions, and only fail the run beyond the tolerance" wit
   })
 }
 
+test "loops are shown worst first, each with its steps and its verdict" with scenarios {
+  with_tool(() => {
+    result = run_command("loops --tolerance 1")
+    expect result.exit_code == 1
+    expect result.stdout == """
+      1 case of copy paper comes back off by -50% (wrong)
+        -> 2500 each  by 1 case = 2500 each
+        -> 5 ream     by 1 ream = 500 each
+        -> 0.5 case   by 1 case = 10 ream
+
+      1 gallon of honey comes back off by +43.8% (wrong)
+        -> 12 pound            by 1 gallon = 12 pound
+        -> 5.4432 kilogram     by 1 pound = 0.4536 kilogram
+        -> 5.4432 litre        by 1 litre = 1 kilogram
+        -> 1.438097754 gallon  by 1 gallon = 3.785 litre
+
+      1 pint comes back off by +20.1% (wrong)
+        -> 568 millilitre       by 1 pint = 568 millilitre
+        -> 0.568 litre          by 1 litre = 1000 millilitre
+        -> 0.1500660502 gallon  by 1 gallon = 3.785 litre
+        -> 0.6002642008 quart   by 1 gallon = 4 quart
+        -> 1.200528402 pint     by 1 quart = 2 pint
+
+      1 ton comes back off by +11.8% (wrong)
+        -> 1016 kilogram  by 1 ton = 1016 kilogram
+        -> 2235.2 pound   by 1 kilogram = 2.2 pound
+        -> 1.1176 ton     by 1 ton = 2000 pound
+
+      1 sack of flour comes back off by -9.28% (wrong)
+        -> 50 pound        by 1 sack = 50 pound
+        -> 22.68 kilogram  by 1 pound = 0.4536 kilogram
+        -> 0.9072 sack     by 1 sack = 25 kilogram
+
+      1 drum of olive oil comes back off by +3.71% (wrong)
+        -> 190 kilogram       by 1 drum = 190 kilogram
+        -> 207.4235808 litre  by 1 litre = 0.916 kilogram
+        -> 1.037117904 drum   by 1 drum = 200 litre
+
+      1 square yard comes back off by +3.18% (wrong)
+        -> 0.863 square metre       by 1 square yard = 0.863 square metre
+        -> 9.28588 square foot      by 1 square metre = 10.76 square foot
+        -> 1.031764444 square yard  by 1 square yard = 9 square foot
+
+      1 kilogram comes back off by -0.208% (rounding)
+        -> 2.2 pound         by 1 kilogram = 2.2 pound
+        -> 0.99792 kilogram  by 1 pound = 0.4536 kilogram
+
+      1 ounce comes back off by -0.208% (rounding)
+        -> 28.35 gram        by 1 ounce = 28.35 gram
+        -> 0.02835 kilogram  by 1 kilogram = 1000 gram
+        -> 0.06237 pound     by 1 kilogram = 2.2 pound
+        -> 0.99792 ounce     by 1 pound = 16 ounce
+
+      1 cubic metre comes back off by -0.00208% (rounding)
+        -> 35.31 cubic foot       by 1 cubic metre = 35.31 cubic foot
+        -> 999.9792 litre         by 1 cubic foot = 28.32 litre
+        -> 0.9999792 cubic metre  by 1 cubic metre = 1000 litre
+
+      10 failing loops: 7 wrong, 3 rounding
+
+      """
+  })
+}
+
 fn loops_in(entries: [Entry]) -> Output {
   OldTable.entries.answer_next(entries)
   find_loops(Audit { tolerance: none })

@@ -168,6 +168,30 @@ test "a heading is matched despite a no-break space or an invisible character" w
   })
 }
 
+test "look-alike headings are read, and id and source are extra columns" with scenarios {
+  with_tool(() => {
+    write_file("units.txt", tons)
+    file = """
+      id,order,\u{440}roduct,quantity,from,to,pri\u{441}e,source
+      7,A,salt,-5,tn,kg,0.11,x
+      8,B,salt,1000,kg,lbs,2,y
+
+      """
+
+    result = run_orders(file, "--tolerance 0.25")
+    expect result.exit_code == 1
+    expect result.stdout == """
+      order  product  ordered  to     old         new  overcharge  verdict
+      A      salt     -5 tn    kg   -5080  -4535.9237      -59.85  wrong
+      B      salt     1000 kg  lbs   2200  2204.62262       -9.25  rounding
+
+      2 orders: 1 wrong, 1 rounding, 0 exact, 0 refused, 0 not compared
+      2 orders priced and compared: 0.00 overcharged, 69.10 undercharged, net -69.10
+
+      """
+  })
+}
+
 test "extra columns may share a heading, but ours may not" with scenarios {
   with_tool(() => {
     write_file("units.txt", tons)
@@ -199,8 +223,10 @@ test "a unit cell that swallows the next order stops the run" with scenarios {
       C,rope,7,in,ft,1
       """)
 
-    expect result.exit_code == 2 and result.stdout == ""
-    expect result.stderr.contains("runs into the next row")
+    expect result == stops(
+      2,
+      "orders.csv: from: runs into the next row. For inches, write inch and not a quote mark, on line 2",
+    )
   })
 }
 
@@ -245,6 +271,34 @@ test "an order cell may have commas on one line, but may not swallow the next or
     expect result == stops(
       2,
       "orders.csv: order: runs into the next row. Write the order out, and not a ditto mark, on line 3",
+    )
+  })
+}
+
+test "a date cell that swallows the next order stops the run" with scenarios {
+  with_tool(() => {
+    expect run_orders("order,date,quantity,from,to,price\nA,\",5,tn,kg\nB,\",6,kg,g,1\n") == stops(
+      2,
+      "orders.csv: date: runs into the next row. Write the date out, and not a ditto mark, on line 2",
+    )
+  })
+}
+
+test "a repeated extra column that swallows the next order is named by its number" with scenarios {
+  with_tool(() => {
+    file = "order,product,quantity,from,to,note,note\nA,salt,1,kg,g,,\"\nB,salt,5,tn,kg,,\"\n"
+    expect run_orders(file) == stops(
+      2,
+      "orders.csv: note (column 7): a quote mark runs into the next row (write inches and dittos out in words), on line 2",
+    )
+  })
+}
+
+test "a stray quote mark is reported under its heading as that was written" with scenarios {
+  with_tool(() => {
+    expect run_orders("order,Product,quantity,from,to\nA,\",1,kg,g\nB,\",5,tn,kg\n") == stops(
+      2,
+      "orders.csv: Product: a quote mark runs into the next row (write inches and dittos out in words), on line 2",
     )
   })
 }
