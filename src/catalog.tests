@@ -1,31 +1,25 @@
 import random
 import ./chain { Chain }
 import ./definitions { Definition }
-import ./helpers { number }
+import ./helpers { answer, catalog_of, number, refusal_text }
 import ./refusal { Refusal }
 
-const weights = "g = 1/1000 kg\nlb = 0.45359237 kg\ndozen = 12 ea\nhr = 3600 s\n"
-
-fn catalog_of(products: Str) -> Catalog { Catalog.of(Definitions.read("{weights}{products}")) }
+// Four general lines, so a product's heading that follows them is on line 5.
+const general = "g = 1/1000 kg\nlb = 0.45359237 kg\ndozen = 12 ea\nhr = 3600 s\n"
 
 fn Catalog.factor(self, source: Str, target: Str, product: Str) -> Text {
   @convert(number("1"), source, target, product).exact()
 }
 
-fn refusal_text(products: Str) -> Text {
-  _ = catalog_of(products) catch Refusal(refusal) { return refusal.text() }
-  "accepted"
-}
-
 test "each product has its own packs" {
-  catalog = catalog_of("[oil]\ncase = 12 btl\nbtl = 3/4 l\n[flour]\ncase = 10 kg")
+  catalog = catalog_of("{general}[oil]\ncase = 12 btl\nbtl = 3/4 l\n[flour]\ncase = 10 kg")
   expect catalog.factor("cs", "l", " OIL") == "9" and catalog.factor("cs", "g", "flour") == "10000"
   expect catalog.factor("cs", "kg", each("", "sugar")) fails :unknown_unit("case")
   expect catalog.factor("kg", "g", "sugar") == "1000"
 }
 
 test "a density serves only its own product" {
-  catalog = catalog_of("[oil]\ndensity = 0.916 kg/l\n[vinegar]\nbtl = 1 l")
+  catalog = catalog_of("{general}[oil]\ndensity = 0.916 kg/l\n[vinegar]\nbtl = 1 l")
   expect catalog.factor("l", "g", "oil") == "916"
   expect catalog.factor("kg/hr", "l/hr", "oil") == "250/229"
   expect catalog.factor("l", "kg", each("", "vinegar", "sugar")) fails :needs_density
@@ -33,7 +27,7 @@ test "a density serves only its own product" {
 }
 
 test "a pack's count and weight give the weight of a piece" {
-  catalog = catalog_of("[eggs]\ntray = 30 ea\ntray = 1710 g")
+  catalog = catalog_of("{general}[eggs]\ntray = 30 ea\ntray = 1710 g")
   expect catalog.factor("dz", "g", "eggs") == "684"
   expect catalog.factor("dz", "l", "eggs") fails :needs_density
   expect catalog.factor("dz", "g", "") fails :different_kinds
@@ -41,8 +35,8 @@ test "a pack's count and weight give the weight of a piece" {
 
 test "no pack or piece stands in for a density" {
   packs = each("drum = 200 l\ndrum = 183.2 kg", "ea = 1 l\nea = 916 g", "l = 0.916 kg")
-  expect refusal_text("[oil]\n{packs}").contains("turns weight into volume")
-  expect refusal_text("[oil]\n{packs}\ndensity = 916 g/l") == "accepted"
+  expect refusal_text("{general}[oil]\n{packs}").contains("turns weight into volume")
+  expect refusal_text("{general}[oil]\n{packs}\ndensity = 916 g/l") == "accepted"
 }
 
 test "a piece can't be a density in disguise, or a bare number" {
@@ -52,21 +46,24 @@ test "a piece can't be a density in disguise, or a bare number" {
     "sack = 25 kg\nsack = 20 kg/ea",
   )
 
-  expect refusal_text("[oil]\n{lines}").contains("equates different kinds")
+  expect refusal_text("{general}[oil]\n{lines}").contains("equates different kinds")
 }
 
 test "a product can't make a volume a weight, even by way of its pieces" {
   lines = each("gal = 12 lb", "gal = 4 ea\nea = 3 lb")
-  expect refusal_text("[honey]\n{lines}") == "line 6: the gallon has to be defined as a volume"
+  expect refusal_text("{general}[honey]\n{lines}")
+    == "line 6: the gallon has to be defined as a volume"
 }
 
 test "a product may weigh an old count, if it has a piece size to count it by" {
-  expect refusal_text("[nails]\ngross = 1 kg") == "line 6: the gross has to be defined as a count"
-  expect catalog_of("[nails]\ngross = 720 g\nea = 5 g").factor("gro", "dz", "nails") == "12"
+  expect refusal_text("{general}[nails]\ngross = 1 kg")
+    == "line 6: the gross has to be defined as a count"
+  expect catalog_of("{general}[nails]\ngross = 720 g\nea = 5 g").factor("gro", "dz", "nails")
+    == "12"
 }
 
 test "a loop may pass through a density" {
-  expect refusal_text("[oil]\ndensity = 900 g/l\ndrum = 200 l\ndrum = 190 kg") == """
+  expect refusal_text("{general}[oil]\ndensity = 900 g/l\ndrum = 200 l\ndrum = 190 kg") == """
     line 8: these definitions contradict each other
         1 drum
       = 190 kilogram  line 8: drum = 190 kg
@@ -78,7 +75,7 @@ test "a loop may pass through a density" {
 
 test "a product can't contradict itself or a general unit" {
   lines = each("dozen = 13 ea", "density = 1 kg/l\ndensity = 2 kg/l", "ea = 50 g\ndz = 1 lb")
-  expect refusal_text("[buns]\n{lines}").contains("contradict")
+  expect refusal_text("{general}[buns]\n{lines}").contains("contradict")
 }
 
 test "a contradiction can't hide behind another way to type the same name" {
@@ -90,24 +87,26 @@ test "a contradiction can't hide behind another way to type the same name" {
     "\u{feff}lb = 0.5 kg",
   )
 
-  expect refusal_text(lines).contains("contradict")
+  expect refusal_text("{general}{lines}").contains("contradict")
 }
 
 test "a density has to be a weight over a volume" {
-  expect refusal_text("[oil]\ndensity = {each("1 l/kg", "1 kg", "1 kg/m^2")}")
+  expect refusal_text("{general}[oil]\ndensity = {each("1 l/kg", "1 kg", "1 kg/m^2")}")
     == "line 6: a density is a weight over a volume, as in 0.916 kg/l"
 }
 
 test "a unit that's too large to convert is refused, in a definition and in a conversion" {
-  expect refusal_text("[oil]\ndensity = 1 kg/l\nheap = kg^400").ends_with("too large to work with")
-  expect catalog_of("[oil]\ndensity = 1 kg/l").factor("kg^400", "kg^400", "oil") fails :too_large
+  expect refusal_text("{general}[oil]\ndensity = 1 kg/l\nheap = kg^400")
+    .ends_with("too large to work with")
+  expect catalog_of("{general}[oil]\ndensity = 1 kg/l")
+    .factor("kg^400", "kg^400", "oil") fails :too_large
 }
 
 test "a unit may have a power of 1,000, or a size of 19,000 digits" {
   size = "7".repeat(19_000)
-  expect catalog_of("heap = {size} kg").factor("heap", "kg", "") == size
-  expect catalog_of("").factor("g^1000", "kg^1000", "") == "0.{"0".repeat(2999)}1"
-  expect refusal_text("heap = {"7".repeat(21_000)} kg").ends_with("too large to work with")
+  expect catalog_of("{general}heap = {size} kg").factor("heap", "kg", "") == size
+  expect catalog_of(general).factor("g^1000", "kg^1000", "") == "0.{"0".repeat(2999)}1"
+  expect refusal_text("{general}heap = {"7".repeat(21_000)} kg").ends_with("too large to work with")
 }
 
 // A made-up world in which every size is a power of two, so the model only adds exponents. All of
@@ -168,7 +167,7 @@ test "definitions that agree are accepted, and give the true factors" (
   seed: u64,
   quantity: i32,
 ) {
-  catalog = Catalog.of(Definitions.read(world.file(lines, [], seed)))
+  catalog = catalog_of(world.file(lines, [], seed))
   start = Fraction.whole(quantity)
   for source in Name.all {
     for target in Name.all {
@@ -193,7 +192,7 @@ test "one false definition is refused, with a loop through it that really fails"
 ) {
   false_line = world.write(wrong, error: 1)
   file = world.file(lines, [false_line], seed)
-  _ = Catalog.of(Definitions.read(file)) catch Refusal(refusal) {
+  _ = catalog_of(file) catch Refusal(refusal) {
     :contradiction(chain) = refusal.reason else panic("another refusal: {refusal.text()}")
     links = chain.steps.map(step => step.link)
     expect links.all(
@@ -346,7 +345,7 @@ test "each product converts by the general units and its own, and by no other pr
   seed: u64,
   quantity: i16,
 ) {
-  catalog = Catalog.of(Definitions.read(shop.file(entries, none, seed)))
+  catalog = catalog_of(shop.file(entries, none, seed))
   start = Fraction.whole(quantity)
   for (product, section) in [
     ("", Section.general),
@@ -375,7 +374,7 @@ fn Catalog.obstacle_to(self, source: Str, target: Str, product: Str) -> Obstacle
 }
 
 fn reason_for(file: Str) -> refusal.Reason? {
-  _ = Catalog.of(Definitions.read(file)) catch Refusal(refusal) { return refusal.reason }
+  _ = catalog_of(file) catch Refusal(refusal) { return refusal.reason }
   none
 }
 
@@ -544,15 +543,12 @@ const occasions: [Int?; 7] = [none, 0, 1, 2, 3, 4, 5]
 
 fn day_at(at: Int?) -> Day? { Day.read(calendar[try at]) }
 
-fn Catalog.answer(self, source: Str, target: Str, product: Str, day: Day?) -> Text {
-  @convert(number("1"), source, target, product, day).exact() catch obstacle { obstacle.text() }
-}
-
 fn expect_answers_on(catalog: Catalog, product: Str, stints: [Stint], at: Int?) {
-  model = Catalog.of(Definitions.read(file_on(stints, at)))
+  model = catalog_of(file_on(stints, at))
   for source in ["sack", "pallet", "load", "l", "ea"] {
-    expect catalog.answer(source, "kg", product, day_at(at))
-      == model.answer(source, "kg", "p", none)
+    // The model has no dates, so its reasons name no day.
+    found = answer(catalog, product, source, "kg", day_at(at))
+    expect found.trim_suffix(days.note(day_at(at))) == answer(model, "p", source, "kg")
   }
 }
 
@@ -573,7 +569,7 @@ fn expect_real_fault(refusal: Refusal, stints: [Stint]) {
 // Returns whether the file was accepted.
 fn expect_as_modeled(stints: [Stint]) -> Bool {
   is_all_used = stints.all(stint => occasions.any(at => working_on(stints, at).has(stint)))
-  catalog = Catalog.of(Definitions.read(dated_file(stints))) catch Refusal(refusal) {
+  catalog = catalog_of(dated_file(stints)) catch Refusal(refusal) {
     expect (refusal.reason is :undefined(_)) == not is_all_used
     if is_all_used { expect_real_fault(refusal, stints) }
     return false
@@ -614,7 +610,7 @@ fn Sharer.expect_as_modeled(self) -> Bool {
   is_good = reason_for(dated_file(@others)) is none
     and @own.all(stint => occasions.any(at => working_on(@copied_on(at), at).has(stint)))
     and occasions.all(at => reason_for(file_on(@copied_on(at), at)) is none)
-  catalog = Catalog.of(Definitions.read(@file())) catch Refusal(_) {
+  catalog = catalog_of(@file()) catch Refusal(_) {
     expect not is_good
     return false
   }
@@ -684,7 +680,7 @@ fn syrup_file(facts: [(Fact, Place)], edit rng: random.Rng) -> Text {
 
 // It's none if the file is refused. Any loop has to be real, and to have the line that's blamed.
 fn syrup_answers(file: Str) -> List<Text>? {
-  catalog = Catalog.of(Definitions.read(file)) catch Refusal(refusal) {
+  catalog = catalog_of(file) catch Refusal(refusal) {
     if refusal.reason is :contradiction(chain) {
       expect chain.steps.any(step => step.link.definition.line == refusal.definition.line)
       expect chain.steps.any(
@@ -698,7 +694,7 @@ fn syrup_answers(file: Str) -> List<Text>? {
   var answers = List<Text>()
   for at in [0, 2, 5] {
     for source in ["drum", "tank", "ea", "l"] {
-      answers.push(catalog.answer(source, "kg", "p", day_at(at)))
+      answers.push(answer(catalog, "p", source, "kg", day_at(at)))
     }
   }
 
@@ -741,7 +737,7 @@ test "a density per pack is accepted beside any true lines, if the pack has both
 test "a pack's two sizes don't make a density of a line that isn't one" {
   line = each("200 l/drum", "1/260 drum/kg", "10/13 l/kg", "1 kg/kg", "25 kg/sack", "2.6 kg/ea")
   sizes = each("drum = 260 kg\ndrum = 200 l", "drum = 200 l\ndrum = 260 kg")
-  expect refusal_text("[syrup]\n{sizes}\nsack = 25 kg\nea = 2 l\ndensity = {line}")
+  expect refusal_text("{general}[syrup]\n{sizes}\nsack = 25 kg\nea = 2 l\ndensity = {line}")
     == "line 10: a density is a weight over a volume, as in 0.916 kg/l"
 }
 
@@ -753,7 +749,7 @@ fn in_each_order(lines: [Text; 3]) -> Text {
 
 test "a piece size is found, whichever of a unit's lines is first" {
   lines = in_each_order(["x = 1 kg^2", "x = 4 ea^2", "x = 8 ea^3/kg"])
-  expect catalog_of("[p]\n{lines}").factor("ea", "kg", "p") == "0.5"
+  expect catalog_of("{general}[p]\n{lines}").factor("ea", "kg", "p") == "0.5"
 }
 
 test "the order of lines doesn't decide whether a unit is too large" {

@@ -2,6 +2,7 @@
 // Those of `check`, `convert` and `orders` are in files such as check_command.tests, which share
 // the helpers here.
 import server/scenarios { CommandResult, run_command, start_command, write_file }
+import ./helpers { catalog_of }
 import ./old_table { Entry }
 import ./sample_table { Sample }
 
@@ -73,7 +74,7 @@ test "every pair of the old table is compared" with scenarios {
 }
 
 test "compare only fails the run for a pair that's wrong" {
-  catalog = Catalog.of(Definitions.read("lb = 0.45359237 kg"))
+  catalog = catalog_of("lb = 0.45359237 kg")
   (factor, is_wrong) = each(("0.45359237", false), ("0.4536", false), ("0.45", true))
   OldTable.entries.answer_next([Entry { product: "", source: "pound", target: "kilogram", factor }])
   expect compare(catalog, Audit { tolerance: none }).has_problems == is_wrong

@@ -1,12 +1,11 @@
 import random
-import ./definitions { Definitions }
-import ./helpers { number }
+import ./helpers { catalog_of, number }
 import ./sample_table { Sample }
 
 with OldTable = Sample {}
 
 fn reconverted(text: Str) -> List<Reconversion> {
-  catalog = Catalog.of(Definitions.read("lb = 0.45359237 kg\nton = 2000 lb\nstone = 14 lb"))
+  catalog = catalog_of("lb = 0.45359237 kg\nton = 2000 lb\nstone = 14 lb")
   reconvert(read(text), catalog, tolerance: number("0.1"))
 }
 
@@ -342,7 +341,7 @@ test "extra columns change nothing, whatever their headings and wherever they ar
 }
 
 fn dated_outcome(date: Str) -> Outcome {
-  catalog = Catalog.of(Definitions.read("[flour] from 2024-03-01\nsack = 25 kg"))
+  catalog = catalog_of("[flour] from 2024-03-01\nsack = 25 kg")
   past = read("order,DATE,product,quantity,from,to\nA,{date},Flour,2,sack,kg")
   reconvert(past, catalog, tolerance: number("0.1"))[0].outcome
 }

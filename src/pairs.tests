@@ -1,12 +1,11 @@
-import ./definitions { Definitions }
-import ./helpers { number }
+import ./helpers { catalog_of, number }
 
 fn entry(source: Str, target: Str, factor: Str, product: Str = "") -> Entry {
   Entry { product, source, target, factor }
 }
 
 test "each pair gets a verdict" {
-  catalog = Catalog.of(Definitions.read("lb = 0.45359237 kg\n[flour]\nsack = 25 kg"))
+  catalog = catalog_of("lb = 0.45359237 kg\n[flour]\nsack = 25 kg")
   OldTable.entries.answer_next([
     entry("pound", "kilogram", "0.4536"),
     entry("litre", "kilogram", "1"),
@@ -40,7 +39,7 @@ test "the team's own factors are all numbers above zero" {
 // The old table says that a sack is 25 kg.
 fn sack_against(sections: Str) -> List<Comparison> {
   OldTable.entries.answer_next([entry("sack", "kilogram", "25", product: "flour")])
-  compare(old_pairs(), Catalog.of(Definitions.read(sections)), tolerance: number("0.1"))
+  compare(old_pairs(), catalog_of(sections), tolerance: number("0.1"))
 }
 
 fn verdicts(comparisons: [Comparison]) -> List<Text> { comparisons[0].rows().map(row => row[6]) }

@@ -1,15 +1,9 @@
 import ./definitions { Definitions }
-import ./helpers { number }
-
-fn scope_of(text: Str) -> Scope { Scope.general(Definitions.read(text).general) }
-
-fn refusal_text(text: Str) -> Text {
-  _ = scope_of(text) catch Refusal(refusal) { return refusal.text() }
-  "accepted"
-}
+import ./helpers { number, refusal_text }
 
 test "sizes are derived from base units, in any order" {
-  scope = scope_of("gal = 231 in^3\n12 in = ft\nft = 0.3048 m\nft = 12 in")
+  written = Definitions.read("gal = 231 in^3\n12 in = ft\nft = 0.3048 m\nft = 12 in")
+  scope = Scope.general(written.general)
   expect scope.measure(Unit.read("gal/l")) == Measure.of(number("3.785411784"))
   expect scope.measure(Unit.read("kg/yd")) fails UnknownUnit { name: "yard" }
 }

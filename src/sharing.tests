@@ -1,19 +1,4 @@
-import ./catalog { Catalog }
-import ./days { Day }
-import ./helpers { number }
-import ./refusal { Refusal }
-
-fn refusal_text(file: Str) -> Text {
-  definitions = Definitions.read(file)
-  _ = Catalog.of(definitions) catch e {
-    return match e {
-      Refusal(refusal) => refusal.text()
-      BadShare(bad) => bad.text()
-    }
-  }
-
-  "accepted"
-}
+import ./helpers { answer, catalog_of, day, refusal_text }
 
 test "the other product needs a heading, anywhere in the file, and nothing under it" {
   expect refusal_text(each("[a]\n[b]\npacks as [A]", "[b]\npacks as [A]\n[a] from 2024-01-01"))
@@ -33,14 +18,6 @@ test "shares make no chain or circle, even if they have no day in common" {
     "[a] until 2023-12-31\npacks as [b]\n[b] from 2024-01-01\npacks as [{last}]\n[c]"
   ) == `line 2: [a] can't share the packs of [b]: that product has a "packs as" line of its own`
 }
-
-fn answer(catalog: Catalog, product: Str, source: Str, target: Str, date: Str = "") -> Text {
-  catalog.convert(number("1"), source, target, product, Day.read(date)).exact() catch obstacle {
-    catalog.reason(obstacle, product, Day.read(date))
-  }
-}
-
-fn catalog_of(file: Str) -> Catalog { Catalog.of(Definitions.read(file)) }
 
 const oil = "[b]\npacks as [a]\n[a]\ndensity = 0.9 kg/l\ndrum = 200 l\n"
 
@@ -97,9 +74,9 @@ test "sharing from a dated product makes a product dated, and not the other way 
 
 test "a shared line may be idle on all of its days, but a product's own line may not" {
   file = "[a]\npallet = 40 sacks\n[a] from 2024-01-01\nsack = 25 kg\n[b] until 2023-12-31\npacks as [a]\n"
-  expect answer(catalog_of(file), "b", "pallet", "kg", "2023-12-31")
+  expect answer(catalog_of(file), "b", "pallet", "kg", day("2023-12-31"))
     == `nothing defines "pallet" (on 2023-12-31)`
-  expect answer(catalog_of("{file}sack = 20 kg"), "b", "pallet", "kg", "2023-12-31") == "800"
+  expect answer(catalog_of("{file}sack = 20 kg"), "b", "pallet", "kg", day("2023-12-31")) == "800"
   expect refusal_text("{file}load = 2 pallets")
     == `line 7: nothing defines "pallet" (on 2023-12-31)`
 }
