@@ -1,8 +1,7 @@
 import random
-import ./chain { Chain }
-import ./definitions { Definition }
 import ./helpers { answer, catalog_of, number, refusal_text }
 import ./refusal { Refusal }
+import ./worlds/common { expect_proves_contradiction, reason_for }
 
 // Four general lines, so a product's heading that follows them is on line 5.
 const general = "g = 1/1000 kg\nlb = 0.45359237 kg\ndozen = 12 ea\nhr = 3600 s\n"
@@ -107,381 +106,6 @@ test "a unit may have a power of 1,000, or a size of 19,000 digits" {
   expect catalog_of("{general}heap = {size} kg").factor("heap", "kg", "") == size
   expect catalog_of(general).factor("g^1000", "kg^1000", "") == "0.{"0".repeat(2999)}1"
   expect refusal_text("{general}heap = {"7".repeat(21_000)} kg").ends_with("too large to work with")
-}
-
-// A made-up world in which every size is a power of two, so the model only adds exponents. All of
-// its units measure one product, whose density and pieces make each of them a power of a length.
-type Small = Int where -2 <= it <= 2
-type Name = a | b | c | d
-data Truth { log_size: Small, volumes: Small }
-data World { a: Truth, b: Truth, c: Truth, d: Truth, log_density: Small, log_piece: Small }
-
-// Defines `name` by two other units, with some kilograms and pieces mixed in.
-data Line { name: Name, others: [(Name, Small); 2], kilograms: Small, pieces: Small }
-
-fn World.truth(self, name: Name) -> Truth {
-  match name {
-    :a => @a
-    :b => @b
-    :c => @c
-    :d => @d
-  }
-}
-
-fn two_to(exponent: Int) -> Text {
-  if exponent < 0 { "1/{2.pow(-exponent)}" } else { "{2.pow(exponent)}" }
-}
-
-// Writes a definition that's true in this world, but for a factor of 2^error.
-fn World.write(self, line: Line, error: Int = 0) -> Text {
-  var log_size: Int = @truth(line.name).log_size, volumes: Int = @truth(line.name).volumes
-  var unit = "kg^{line.kilograms}*ea^{line.pieces}"
-  log_size -= line.pieces * @log_piece - (line.kilograms + line.pieces) * @log_density
-  volumes -= line.kilograms + line.pieces
-  for (other, power) in line.others {
-    unit.add("*{other.name}^{power}")
-    log_size -= power * @truth(other).log_size
-    volumes -= power * @truth(other).volumes
-  }
-
-  "{line.name.name} = {two_to(log_size + error)} {unit}*m^{3 * volumes}"
-}
-
-// True definitions that reach every unit, and these others, in a random order.
-fn World.file(self, others: [Line], extra: [Text], seed: u64) -> Text {
-  var lines = others.map(line => @write(line)) + extra
-  lines.push("density = {two_to(@log_density)} kg/m^3")
-  lines.push("ea = {two_to(@log_piece)} kg")
-  for name in Name.all {
-    lines.push(@write(Line { name, others: [(name, 0), (name, 0)], kilograms: 0, pieces: 0 }))
-  }
-
-  var rng = random.new(seed)
-  rng.shuffle(edit lines)
-  "[p]\n{lines.join("\n")}"
-}
-
-test "definitions that agree are accepted, and give the true factors" (
-  world: World,
-  lines: [Line; 6],
-  seed: u64,
-  quantity: i32,
-) {
-  catalog = catalog_of(world.file(lines, [], seed))
-  start = Fraction.whole(quantity)
-  for source in Name.all {
-    for target in Name.all {
-      (from, to) = (world.truth(source), world.truth(target))
-      if from.volumes != to.volumes {
-        expect catalog.factor(source.name, target.name, "p") fails :different_kinds
-        continue
-      }
-
-      there = catalog.convert(start, source.name, target.name, "p")
-      expect there == start.times(number(two_to(from.log_size - to.log_size)))
-      expect catalog.convert(there, target.name, source.name, "p") == start
-    }
-  }
-}
-
-test "one false definition is refused, with a loop through it that really fails" (
-  world: World,
-  lines: [Line; 4],
-  wrong: Line,
-  seed: u64,
-) {
-  false_line = world.write(wrong, error: 1)
-  file = world.file(lines, [false_line], seed)
-  _ = catalog_of(file) catch Refusal(refusal) {
-    :contradiction(chain) = refusal.reason else panic("another refusal: {refusal.text()}")
-    links = chain.steps.map(step => step.link)
-    expect links.all(
-      link => file.lines()[(link.definition.line else 1) - 1] == link.definition.text
-    )
-
-    // The true lines multiply by 1, so all that's left is the false one's factor of 2.
-    times_used =
-      links.filter(link => link.definition.text == false_line).sum(link => Int(link.power))
-    expect times_used != 0 and chain.end().unit == chain.start
-    doubled = number("2").power(times_used.abs())
-    expect chain.end().number == if times_used > 0 { doubled } else { number("1").over(doubled) }
-    return
-  }
-
-  panic("it was accepted")
-}
-
-// A made-up shop has general units and two products. The products' packs have the same names and
-// different sizes, and each product may lack a density, a piece size or both.
-table Word | text: Str {
-  kilogram | "kg"
-  volume   | "vol"
-  each     | "ea"
-  general  | "g1"
-  other    | "g2"
-  pack     | "case"
-  big_pack | "pallet"
-}
-
-type Section = general | oil | flour
-type Step = Int where -1 <= it <= 1
-
-// 2^log_size kg^weight (m^3)^volume ea^count.
-data Vector { log_size: Int = 0, weight: Int = 0, volume: Int = 0, count: Int = 0 }
-data Drawn { log_size: Small, weight: Step, volume: Step, count: Step }
-type PieceSize = weighs(Small) | fills(Small)
-data Goods { log_density: Small?, piece: PieceSize?, pack: Drawn, big_pack: Drawn }
-data Shop { general: Drawn, other: Drawn, oil: Goods, flour: Goods }
-
-// Defines `name` by another unit, and goes through the density and the piece if there are any.
-data Entry { section: Section, name: Word, by: Word, power: Small, densities: Step, pieces: Step }
-
-fn Vector.plus(self, other: Vector, times: Int) -> Vector {
-  Vector {
-    log_size: @log_size + times * other.log_size,
-    weight: @weight + times * other.weight,
-    volume: @volume + times * other.volume,
-    count: @count + times * other.count,
-  }
-}
-
-fn Drawn.vector(self) -> Vector {
-  Vector { log_size: @log_size, weight: @weight, volume: @volume, count: @count }
-}
-
-fn Shop.goods(self, section: Section) -> Goods? {
-  match section {
-    :general => none
-    :oil => @oil
-    :flour => @flour
-  }
-}
-
-fn Shop.truth(self, section: Section, word: Word) -> Vector? {
-  match word {
-    :kilogram => Vector { weight: 1 }
-    :volume => Vector { volume: 1 }
-    :each => Vector { count: 1 }
-    :general => @general.vector()
-    :other => @other.vector()
-    :pack => @goods(section)?.pack.vector()
-    :big_pack => @goods(section)?.big_pack.vector()
-  }
-}
-
-fn Shop.density(self, section: Section) -> Vector? {
-  Vector { log_size: try @goods(section)?.log_density, weight: 1, volume: -1 }
-}
-
-fn Shop.piece(self, section: Section) -> Vector? {
-  match try @goods(section)?.piece {
-    :weighs(log_size) => Vector { log_size, weight: 1, count: -1 }
-    :fills(log_size) => Vector { log_size, volume: 1, count: -1 }
-  }
-}
-
-// The right answer for a conversion of 1.
-fn Shop.factor(self, section: Section, source: Word, target: Word) -> Fraction fails Obstacle {
-  from = @truth(section, source) else fail Obstacle.unknown_unit(source.text)
-  to = @truth(section, target) else fail Obstacle.unknown_unit(target.text)
-  var gap = from.plus(to, -1)
-  if @piece(section) is some(piece) { gap = gap.plus(piece, gap.count) }
-  if @density(section) is some(density) { gap = gap.plus(density, -gap.weight) }
-  if gap.count != 0 or gap.weight + gap.volume != 0 { fail Obstacle.different_kinds }
-  if gap.weight != 0 { fail Obstacle.needs_density }
-  number(two_to(gap.log_size))
-}
-
-// Writes a definition that's true in its section, but for a factor of `error`. A general definition
-// can't name a pack, so it gets a general unit in its place.
-fn Shop.write(self, entry: Entry, error: Vector = Vector {}) -> Text {
-  section = entry.section
-  name = if @truth(section, entry.name) is none { Word.general } else { entry.name }
-  by = if @truth(section, entry.by) is none { Word.other } else { entry.by }
-  rest = error
-    .plus(@truth(section, name) else panic("it's known"), 1)
-    .plus(@truth(section, by) else panic("it's known"), -entry.power)
-    .plus(@density(section) else Vector {}, entry.densities)
-    .plus(@piece(section) else Vector {}, entry.pieces)
-  unit = "{by.text}^{entry.power}*kg^{rest.weight}*m^{3 * rest.volume}*ea^{rest.count}"
-  "{name.text} = {two_to(rest.log_size)} {unit}"
-}
-
-// True definitions that reach every unit, and these others. Each section is in a random order.
-fn Shop.file(self, entries: [Entry], extra: (Section, Text)?, seed: u64) -> Text {
-  var rng = random.new(seed), file = ""
-  for section in Section.all {
-    var lines = entries.filter(entry => entry.section == section).map(entry => @write(entry))
-    if extra is some((place, line)) and place == section { lines.push(line) }
-    own: List<Word> = if section is :general {
-      [:volume, :general, :other]
-    } else {
-      [:pack, :big_pack]
-    }
-
-    for name in own {
-      lines.push(@write(Entry { section, name, by: :each, power: 0, densities: 0, pieces: 0 }))
-    }
-
-    if @density(section) is some(density) {
-      lines.push("density = {two_to(density.log_size)} kg/vol")
-    }
-
-    if @piece(section) is some(piece) {
-      lines.push("ea = {two_to(piece.log_size)} {if piece.weight == 1 { "kg" } else { "vol" }}")
-    }
-
-    rng.shuffle(edit lines)
-    if section is not :general { file.add("[{section.name}]\n") }
-    file.add("{lines.join("\n")}\n")
-  }
-
-  file
-}
-
-test "each product converts by the general units and its own, and by no other product's" (
-  shop: Shop,
-  entries: [Entry; 8],
-  seed: u64,
-  quantity: i16,
-) {
-  catalog = catalog_of(shop.file(entries, none, seed))
-  start = Fraction.whole(quantity)
-  for (product, section) in [
-    ("", Section.general),
-    ("salt", :general),
-    ("Oil", :oil),
-    ("flour", :flour),
-  ] {
-    for source in Word.all {
-      for target in Word.all {
-        factor = shop.factor(section, source, target) catch obstacle {
-          expect catalog.obstacle_to(source.text, target.text, product) == obstacle
-          continue
-        }
-
-        there = catalog.convert(start, source.text, target.text, product)
-        expect there == start.times(factor)
-        expect catalog.convert(there, target.text, source.text, product) == start
-      }
-    }
-  }
-}
-
-fn Catalog.obstacle_to(self, source: Str, target: Str, product: Str) -> Obstacle? {
-  _ = @factor(source, target, product) catch obstacle { return obstacle }
-  none
-}
-
-fn reason_for(file: Str) -> refusal.Reason? {
-  _ = catalog_of(file) catch Refusal(refusal) { return refusal.reason }
-  none
-}
-
-// Does what a reader would: checks each step from the one before, and that the last one is back at
-// the first unit with a number other than 1.
-fn expect_proves_contradiction(chain: Chain, file: Str) {
-  definitions = Definitions.read(file)
-  used = chain.steps.map(step => step.link.definition).filter(each => each.line is not none)
-  expect ([List<Definition>()] + definitions.products.map((_, product) => product.lines)).any(
-    own => used.all(each => definitions.general.has(each) or own.has(each))
-  )
-
-  var reached = number("1"), powers = Map<Text, Int>()
-  for name, power in chain.start.powers { powers[name] = power }
-  for step in chain.steps {
-    Definition { left, right, .. } = step.link.definition
-    (from, to) = if step.link.power > 0 { (left, right) } else { (right, left) }
-    for _ in 0..step.link.power.abs() {
-      reached = reached.times(to.number).over(from.number)
-      for name, power in from.unit.powers { powers.get_or_insert(name, 0) -= power }
-      for name, power in to.unit.powers { powers.get_or_insert(name, 0) += power }
-    }
-
-    expect step.reached.number == reached
-    expect powers.all((name, power) => step.reached.unit.power_of(name) == power)
-  }
-
-  expect powers.all((name, power) => chain.start.power_of(name) == power)
-  expect reached != number("1")
-}
-
-test "a false definition in any section is refused, with a loop that a reader can check" (
-  shop: Shop,
-  entries: [Entry; 6],
-  wrong: Entry,
-  seed: u64,
-) {
-  false_line = shop.write(wrong, error: Vector { log_size: 1 })
-  file = shop.file(entries, (wrong.section, false_line), seed)
-  some(:contradiction(chain)) = reason_for(file) else panic("it's no contradiction:\n{file}")
-  expect chain.steps.any(step => step.link.definition.text == false_line)
-  expect_proves_contradiction(chain, file)
-}
-
-test "no section borrows a density from another" (
-  shop: Shop,
-  entries: [Entry; 6],
-  entry: Entry,
-  seed: u64,
-) {
-  // This line is true of the oil, and of anything else with the oil's density.
-  density = shop.density(:oil) else Vector { weight: 1, volume: -1 }
-  file = shop.file(entries, (entry.section, shop.write(entry, error: density)), seed)
-  match shop.density(entry.section) {
-    none => expect reason_for(file) is some(:needs_density(_))
-    some(own) if own == density => expect reason_for(file) is none
-    some(_) => expect reason_for(file) is some(:contradiction(_))
-  }
-}
-
-// These lines come from no world, so they may contradict each other or go round in circles.
-data Guess { section: Section, name: Word, log_size: Step, factors: [(Word, Step); 2] }
-
-fn file_of(guesses: [Guess], has_density: Bool) -> Text {
-  var file = ""
-  for section in Section.all {
-    if section is not :general { file.add("[{section.name}]\n") }
-    if section is :oil and has_density { file.add("density = 2 kg/m^3\n") }
-    for guess in guesses.filter(each => each.section == section) {
-      unit = guess.factors.map(((word, power)) => "{word.text}^{power}").join("*")
-      file.add("{guess.name.text} = {two_to(guess.log_size)} {unit}\n")
-    }
-  }
-
-  file
-}
-
-fn Catalog.expect_holds(self, definitions: [Definition], product: Str) {
-  for Definition { left, right, .. } in definitions {
-    expect @convert(left.number, left.unit.text(), right.unit.text(), product) == right.number
-  }
-}
-
-test "whatever is accepted converts as each line says, and any contradiction is proved" (
-  guesses: [Guess; 16],
-  has_density: Bool,
-) {
-  // A line is only kept if it's accepted, or else nearly every file would be refused at once.
-  var kept = List<Guess>()
-  for at, guess in guesses {
-    // With the line after it too, it can make a circle.
-    for added in [guesses[at..].first_items(2), guesses[at..=at]] {
-      file = file_of(kept + added, has_density)
-      if reason_for(file) is some(:contradiction(chain)) {
-        expect_proves_contradiction(chain, file)
-      }
-    }
-
-    if reason_for(file_of(kept + [guess], has_density)) is none { kept.push(guess) }
-  }
-
-  definitions = Definitions.read(file_of(kept, has_density))
-  catalog = Catalog.of(definitions)
-  catalog.expect_holds(definitions.general, "")
-  for product, own in definitions.products {
-    catalog.expect_holds(definitions.general + own.lines, product)
-  }
 }
 
 // A made-up product whose lines come and go around a leap day. The model takes one day at a time,
