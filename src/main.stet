@@ -9,6 +9,7 @@ import ./definitions { Definitions }
 import ./fraction { Fraction }
 import ./loops
 import ./old_table { OldTable }
+import ./order_report
 import ./orders
 import ./pairs { Pair }
 import ./refusal { Refusal }
@@ -126,7 +127,7 @@ fn reconvert(catalog: Catalog, file: cli.File, audit: Audit) -> Output {
   // The output is the report of every order that was read.
   claim if succeeds {
     any orders.read(_) returned past {
-      any orders.report(shown, _) returned text {
+      any order_report.report(shown, _) returned text {
         result.text == text
           and shown.size == past.size
           and every at, order in past { shown[at].order == order }
@@ -141,7 +142,7 @@ fn reconvert(catalog: Catalog, file: cli.File, audit: Audit) -> Output {
 
   results = orders.reconvert(past, catalog, audit.percent())
   Output {
-    text: orders.report(results, has_dates),
+    text: order_report.report(results, has_dates),
     has_problems: results.any(each => each.is_problem()),
   }
 }

@@ -1,6 +1,5 @@
 // Converts past orders again, by the old module and by the definitions, to show the effect.
 import csv
-import unicode
 import ./catalog { Catalog }
 import ./days { Day }
 import ./drift { Drift, Verdict }
@@ -161,6 +160,30 @@ pub type Outcome =
   | no_old_answer(after: Fraction, reason: Text)
   | refused(before: Fraction?, reason: Text)
 
+// What the old module makes of the quantity.
+pub fn Outcome.before(self) -> read Fraction? {
+  match self {
+    :compared(before, _, _) | :refused(some(before), _) => before
+    :no_old_answer(_, _) | :refused(none, _) => none
+  }
+}
+
+// What the definitions make of it.
+pub fn Outcome.after(self) -> read Fraction? {
+  match self {
+    :compared(_, after, _) | :no_old_answer(after, _) => after
+    :refused(_, _) => none
+  }
+}
+
+pub fn Outcome.text(self) -> Text {
+  match self {
+    :compared(_, _, verdict) => verdict.name
+    :no_old_answer(_, reason) => "not compared: {reason}"
+    :refused(_, reason) => "refused: {reason}"
+  }
+}
+
 pub data Reconversion { order: Order, outcome: Outcome }
 
 pub fn reconvert(orders: [Order], catalog: Catalog, tolerance: Fraction) -> List<Reconversion> {
@@ -213,78 +236,3 @@ fn old_quantity(order: Order) -> Fraction {
 }
 
 pub fn Reconversion.is_problem(self) -> Bool { @outcome is not :compared(_, _, :exact | :rounding) }
-
-const quantity_digits = 9
-const money_places = 2
-
-// How much more the old quantity cost. Each order is rounded, so that the column adds up.
-fn Reconversion.overcharge(self) -> Fraction? {
-  :compared(before, after, _) = @outcome else return none
-  before.minus(after).times(try @order.price).rounded(money_places)
-}
-
-fn shown(quantity: Fraction?) -> Text { quantity?.significant(quantity_digits) else "" }
-
-pub spec fn Order.is_named_by(self, row: [Text], has_dates: Bool) -> Bool {
-  shift = if has_dates { 1 } else { 0 }
-  row.size == 8 + shift
-    and row[0] == @id
-    and (not has_dates or row[1] == @date)
-    and row[1 + shift] == @product
-    and row[2 + shift].ends_with(@source)
-    and row[3 + shift] == @target
-}
-
-fn Reconversion.row(self, has_dates: Bool) -> List<Text> {
-  claim @order.is_named_by(result, has_dates)
-
-  overcharge = @overcharge()?.fixed(money_places) else ""
-  cells: List<Text> = match @outcome {
-    :compared(before, after, verdict) => [shown(before), shown(after), overcharge, verdict.name]
-    :no_old_answer(after, reason) => ["", shown(after), "", "not compared: {reason}"]
-    :refused(before, reason) => [shown(before), "", "", "refused: {reason}"]
-  }
-
-  start: List<Text> = if has_dates { [@order.id, @order.date] } else { [@order.id] }
-  start + [@order.product, "{@order.quantity} {@order.source}", @order.target] + cells
-}
-
-fn count_line(results: [Reconversion]) -> Text {
-  counts = Verdict.all.map(verdict => {
-    count = results.count(each => each.outcome is :compared(_, _, found) and found == verdict)
-    "{count} {verdict.name}"
-  })
-
-  refused = results.count(each => each.outcome is :refused(_, _))
-  unanswered = results.count(each => each.outcome is :no_old_answer(_, _))
-  "{results.size.with_noun("order", "orders")}: {counts.join(", ")}, {refused} refused, {unanswered} not compared\n"
-}
-
-fn cost_line(results: [Reconversion]) -> Text {
-  overcharges = results.filter_map(each => each.overcharge())
-  if overcharges.is_empty() { return "" }
-  var over = Fraction.whole(0), under = Fraction.whole(0)
-  for amount in overcharges {
-    if amount.is_positive() { over = over.plus(amount) } else { under = under.minus(amount) }
-  }
-
-  totals = "{over.fixed(money_places)} overcharged, {under.fixed(money_places)} undercharged"
-  priced = overcharges.size.with_noun("order", "orders")
-  "{priced} priced and compared: {totals}, net {over.minus(under).fixed(money_places)}\n"
-}
-
-pub fn report(results: [Reconversion], has_dates: Bool = false) -> Text {
-  // It begins with a table that has a header, and then a row for each order, in order.
-  claim any unicode.format_table(rows, _) returned listing {
-    result.starts_with(listing)
-      and rows.size == results.size + 1
-      and every at, each in results { each.order.is_named_by(rows[at + 1], has_dates) }
-  }
-
-  start: List<Text> = if has_dates { ["order", "date"] } else { ["order"] }
-  header = start + ["product", "ordered", "to", "old", "new", "overcharge", "verdict"]
-  rows = [header] + results.map(each => each.row(has_dates))
-  alignments = List.filled(start.size + 3, unicode.Align.left) + [:right, :right, :right]
-  listing = unicode.format_table(rows, alignments)
-  "{listing}\n{count_line(results)}{cost_line(results)}"
-}
