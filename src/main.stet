@@ -9,6 +9,7 @@ import ./definitions { Definitions }
 import ./fraction { Fraction }
 import ./loops
 import ./old_table { OldTable }
+import ./order_file
 import ./order_report
 import ./orders
 import ./pairs { Pair }
@@ -126,7 +127,7 @@ fn find_loops(audit: Audit) -> Output {
 fn reconvert(catalog: Catalog, file: cli.File, audit: Audit) -> Output {
   // The output is the report of every order that was read.
   claim if succeeds {
-    any orders.read(_) returned past {
+    any order_file.read(_) returned past {
       any order_report.report(shown, _) returned text {
         result.text == text
           and shown.size == past.size
@@ -136,7 +137,7 @@ fn reconvert(catalog: Catalog, file: cli.File, audit: Audit) -> Output {
   }
 
   text = read_file(file.path())
-  (past, has_dates) = (orders.read(text), orders.has_date_column(text)) catch e {
+  (past, has_dates) = (order_file.read(text), order_file.has_date_column(text)) catch e {
     fail Failure.bad_input("{file.text()}: {e}")
   }
 

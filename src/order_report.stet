@@ -2,7 +2,8 @@
 import unicode
 import ./drift { Verdict }
 import ./fraction { Fraction }
-import ./orders { Order, Reconversion }
+import ./order_file { Order }
+import ./orders { Reconversion }
 
 const quantity_digits = 9
 const money_places = 2
