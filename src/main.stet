@@ -130,20 +130,18 @@ fn reconvert(catalog: Catalog, file: cli.File, audit: Audit) -> Output {
     any order_file.read(_) returned past {
       any order_report.report(shown, _) returned text {
         result.text == text
-          and shown.size == past.size
-          and every at, order in past { shown[at].order == order }
+          and shown.size == past.orders.size
+          and every at, order in past.orders { shown[at].order == order }
       }
     }
   }
 
   text = read_file(file.path())
-  (past, has_dates) = (order_file.read(text), order_file.has_date_column(text)) catch e {
-    fail Failure.bad_input("{file.text()}: {e}")
-  }
+  past = order_file.read(text) catch e { fail Failure.bad_input("{file.text()}: {e}") }
 
-  results = orders.reconvert(past, catalog, audit.percent())
+  results = orders.reconvert(past.orders, catalog, audit.percent())
   Output {
-    text: order_report.report(results, has_dates),
+    text: order_report.report(results, past.has_date_column),
     has_problems: results.any(each => each.is_problem()),
   }
 }

@@ -1,7 +1,7 @@
 // Reads a CSV of past orders.
 import csv
 import ./fraction { Fraction }
-import ./units
+import ./header { Header }
 
 // Two bare " marks for inches make one cell of all that's between them. `require_separate_rows`
 // misses that if one of the rows is short of a cell.
@@ -37,81 +37,19 @@ pub data Order {
 
 Order is csv.Csv { id as "order", source as "from", target as "to" }
 
-pub fn read(file: Str) -> List<Order> {
-  text = with_distinct_headings(file)
-  require_separate_rows(text)
+pub data OrderFile { orders: List<Order>, has_date_column: Bool }
+
+pub fn read(text: Str) -> OrderFile {
+  // The header is rewritten in two steps. The rows can't be checked until its headings are
+  // distinct. But the check has to see ours as they were typed, since it looks for their line
+  // breaks, and names them in its message.
+  header = Header.read(text, csv.column_names<Order>())
+  numbered = header.with_extras_numbered(text)
+  require_separate_rows(numbered)
+  plain = header.with_ours_plain(numbered)
+
   options = csv.RecordOptions { allow_missing: ["date", "product", "price"], trim_cells: true }
-  csv.decode<Order>(with_plain_headings(text), ',', options)
-}
-
-pub fn has_date_column(text: Str) -> Bool {
-  var header = csv.reader(text, ',')
-  header.next() and header.row.any(heading => our_heading(heading) == "date")
-}
-
-// The Cyrillic and Greek letters that look just like those of our headings.
-table latin_twin(letter: Char) -> Char {
-  '\u{430}' or '\u{410}' or '\u{391}' => 'a'
-  '\u{441}' or '\u{421}'              => 'c'
-  '\u{501}'                           => 'd'
-  '\u{435}' or '\u{415}' or '\u{395}' => 'e'
-  '\u{456}' or '\u{406}' or '\u{399}' => 'i'
-  '\u{41c}' or '\u{39c}'              => 'm'
-  '\u{39d}'                           => 'n'
-  '\u{43e}' or '\u{41e}' or '\u{3bf}' or '\u{39f}' => 'o'
-  '\u{440}' or '\u{420}' or '\u{3a1}' => 'p'
-  '\u{51b}'                           => 'q'
-  '\u{422}' or '\u{3a4}'              => 't'
-  '\u{443}' or '\u{423}' or '\u{3a5}' => 'y'
-  else                                => letter
-}
-
-// It's none for an extra column.
-fn our_heading(heading: Str) -> Text? {
-  var latin = ""
-  for letter in heading.chars { latin.push_char(latin_twin(letter)) }
-  name = units.plain_name(latin)
-  if csv.column_names<Order>().has(name) { name } else { none }
-}
-
-// The CSV reader refuses a heading that's repeated, so an extra column's gets its number added.
-fn with_distinct_headings(text: Str) -> Text {
-  var header = csv.reader(text, ','), taken = Set<Text>(), changes = List<csv.Change>()
-  if not header.next() { return text }
-  for column, heading in header.row {
-    if our_heading(heading) is some(ours) {
-      if taken.add(ours) { continue }
-      fail csv.RecordError {
-        column: ours,
-        line: header.line,
-        message: "two columns have this heading",
-      }
-    }
-
-    var name = copy heading
-    while not taken.add(name.trim()) { name.add(" (column {column + 1})") }
-    if name != heading { changes.push(:set(header.row_number, column, name)) }
-  }
-
-  with_header_changes(text, changes)
-}
-
-// Writes our headings plainly. A column that may be missing would otherwise go unnoticed.
-fn with_plain_headings(text: Str) -> Text {
-  var header = csv.reader(text, ','), changes = List<csv.Change>()
-  if not header.next() { return text }
-  for column, heading in header.row {
-    if our_heading(heading) is some(name) { changes.push(:set(header.row_number, column, name)) }
-  }
-
-  with_header_changes(text, changes)
-}
-
-fn with_header_changes(text: Str, changes: [csv.Change]) -> Text {
-  if changes.is_empty() { return text }
-  csv.with_changes(text, csv.Writer.for_programs(','), changes) catch csv.MissingRow(_) {
-    panic("the header was just read")
-  }
+  OrderFile { orders: csv.decode<Order>(plain, ',', options), has_date_column: header.has("date") }
 }
 
 // People write " for an inch or for a ditto, but in a CSV it opens a cell that runs on to the next

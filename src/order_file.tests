@@ -12,7 +12,8 @@ test "a quantity that isn't a number is refused with its line" {
 // ## Headings
 
 test "a product and a price are read from columns that have a capital" {
-  [order] = read("order,Product,quantity,from,to,Price\nA,Oil,1,l,kg,2") else panic("one order")
+  [order] =
+    read("order,Product,quantity,from,to,Price\nA,Oil,1,l,kg,2").orders else panic("one order")
   expect order.product == "Oil" and order.price == number("2")
 }
 
@@ -76,8 +77,8 @@ test "every column is read, however its heading is written and wherever it is" (
   start =
     "{if has_byte_order_mark { "\u{feff}" } else { "" }}{if has_blank_line { "\n" } else { "" }}"
   file = "{start}{header}\n{columns.map(column => column.1).join(",")}"
-  expect has_date_column(file)
-  expect read(file) == [
+  expect read(file).has_date_column
+  expect read(file).orders == [
     Order {
       id: "Po",
       date: "May",
@@ -98,7 +99,7 @@ test "a heading is read despite a Cyrillic or Greek letter that looks just like 
   )
 
   expect read("{header}\n1,2,3,4,5,6,7") == read("{our_headings.join(",")}\n1,2,3,4,5,6,7")
-  expect has_date_column(header)
+  expect read(header).has_date_column
 }
 
 test "two columns that match one of our headings are refused, by that heading" (
@@ -115,6 +116,12 @@ test "two columns that match one of our headings are refused, by that heading" (
 
     panic("it was read")
   }
+}
+
+test "a heading in full-width letters, or with a Braille blank or a NUL, is an extra column" {
+  heading = each("\u{ff44}\u{ff41}\u{ff54}\u{ff45}", "date\u{2800}", "date\u{0}")
+  found = read("order,{heading},quantity,from,to\nA,2024-03-01,1,kg,g")
+  expect found == read("order,quantity,from,to\nA,1,kg,g") and not found.has_date_column
 }
 
 // Headings that aren't ours, as they're written in a file.
@@ -143,7 +150,7 @@ test "extra columns change nothing, whatever their headings and wherever they ar
   for extra in extras { columns.push((extra.text, "9")) }
   rng.shuffle(edit columns)
   file = "{columns.map(column => column.0).join(",")}\n{columns.map(column => column.1).join(",")}"
-  expect read(file) == plain and has_date_column(file)
+  expect read(file) == plain and plain.has_date_column
 }
 
 // ## Stray quote marks
@@ -161,7 +168,8 @@ test "a bare inch mark can't swallow the orders that follow it" {
     ..,
   }
 
-  expect read("order,quantity,from,to\nA,5,\"\"\"\",cm").map(order => "{order.source}") == [`"`]
+  expect read("order,quantity,from,to\nA,5,\"\"\"\",cm").orders.map(order => "{order.source}")
+    == [`"`]
 }
 
 test "a bare inch mark can't swallow an order, even if its row is short of a cell" {
@@ -189,7 +197,7 @@ test "a ditto mark, or an inch mark in an extra column, can't swallow an order" 
 test "a quote mark in the header can't swallow an order" {
   rest = each("A,1,kg,g,5\"\nB,1,kg,g,5", "A,1,kg,g\",5")
   expect read("order,quantity,from,to,\"\n{rest}") fails csv.RecordError { line: 1, .. }
-  expect read("order,\"unit\nsize\",quantity,from,to\nA,5,1,kg,g").size == 1
+  expect read("order,\"unit\nsize\",quantity,from,to\nA,5,1,kg,g").orders.size == 1
 }
 
 test "dittos for a date can't swallow an order, even if a row is short of a cell" {
@@ -209,7 +217,7 @@ test "dittos for a product can't swallow an order, even if a row is short of a c
 test "a product may have a line break, or three commas, but not both" {
   header = "order,product,quantity,from,to"
   product = each("oil, olive,\nvirgin", "nuts, raw, whole, shelled")
-  expect read("{header}\nA,\"{product}\",1,kg,g")[0].product == product
+  expect read("{header}\nA,\"{product}\",1,kg,g").orders[0].product == product
   expect read("{header}\nA,\"nuts, raw,\nwhole, shelled\",1,kg,g") fails csv.RecordError {
     column: "product",
     ..,
@@ -223,7 +231,7 @@ test "a note that's properly quoted may have commas and several lines" {
     "order,quantity,from,to,note\nA,1,kg,g,{note}\nB,1,kg,g,{note}",
   )
 
-  expect read(file).map(order => order.id) == ["A", "B"]
+  expect read(file).orders.map(order => order.id) == ["A", "B"]
 }
 
 // A cell as someone might type it, with no thought for how a CSV is quoted.
@@ -251,7 +259,7 @@ test "a file is refused, or else each line that was typed is an order" (
   }
 
   file = rows.map(row => row.join(",")).join(if has_crlf { "\r\n" } else { "\n" })
-  orders = read(file) catch _ {
+  orders = read(file).orders catch _ {
     expect file.has('"')
     return
   }
@@ -269,7 +277,7 @@ test "dittos in any of our columns stop the run, even among rows that are short 
 ) {
   var header = copy our_headings, rng = random.new(seed)
   rng.shuffle(edit header)
-  expect read("{header.join(",")}\n1,1,1,1,1,1,1").size == 1
+  expect read("{header.join(",")}\n1,1,1,1,1,1,1").orders.size == 1
   for column in 0..7 {
     for last in 1..=2 {
       var rows = [sizes[0], sizes[1], 7].map(size => List<Text>.filled(size, "1"))

@@ -5,7 +5,7 @@ with OldTable = Sample {}
 
 pub fn reconverted(text: Str) -> List<Reconversion> {
   catalog = catalog_of("lb = 0.45359237 kg\nton = 2000 lb\nstone = 14 lb")
-  reconvert(order_file.read(text), catalog, tolerance: number("0.1"))
+  reconvert(order_file.read(text).orders, catalog, tolerance: number("0.1"))
 }
 
 test "a quantity beyond the old module's floats is still converted" {
@@ -25,7 +25,7 @@ test "an order is still converted if its old factor can't be used" {
 fn dated_outcome(date: Str) -> Outcome {
   catalog = catalog_of("[flour] from 2024-03-01\nsack = 25 kg")
   past = order_file.read("order,DATE,product,quantity,from,to\nA,{date},Flour,2,sack,kg")
-  reconvert(past, catalog, tolerance: number("0.1"))[0].outcome
+  reconvert(past.orders, catalog, tolerance: number("0.1"))[0].outcome
 }
 
 test "a date is read without the spaces around it" {
