@@ -1,3 +1,5 @@
+// Finds a product's density and its piece size, by choosing how to read its lines.
+//
 // A unit whose lines are of different kinds can be read by any of them. With `drum = 260 kg` beside
 // `drum = 200 l`, kg/drum is a bare number by the first, and a density by the second.
 part of scope
@@ -7,6 +9,48 @@ data Reading {
   links: List<Frozen<Link>>,  // The line, and then those others.
   measure: Measure,           // What their ratios multiply to.
   rest: Unit,                 // What's left to choose lines for.
+}
+
+// Every density line has to have a reading that's a density, and the first line's is taken. Any
+// line whose two sides differ in their count, as in "dozen = 684 g", may give the size of a piece.
+fn Scope.take_bridges_from(edit self, definitions: [Definition], order: [Int]) {
+  claim @bridges.density == old @bridges.density
+    or definitions.any(definition => definition.subject is :density)
+
+  var counted = List<Reading>()
+  for at in order {
+    definition = definitions[at]
+    plain = @plain_reading(definition)
+    if definition.subject is :density {
+      reading = @find_reading(plain, dimension => dimension.is_density())
+        else fail refusal_of(definition, :not_a_density)
+      if @bridges.density is none {
+        @bridges.density = Density.of(reading.measure)
+        @density_links = reading.links
+      }
+    } else if plain.measure.dimension.count != 0 {
+      counted.push(plain)
+    }
+  }
+
+  if @find_piece(counted) is some(reading) {
+    @bridges.piece = Piece.of(reading.measure)
+    @piece_links = reading.links
+  }
+}
+
+// Takes the first line that's a piece size by its plain reading. If there's none, it takes the
+// first that has any such reading.
+fn Scope.find_piece(self, counted: [Reading]) -> Reading? {
+  if counted.first_where(each => each.measure.dimension.is_piece_size()) is some(plain) {
+    return plain
+  }
+
+  for plain in counted {
+    if @find_reading(plain, dimension => dimension.is_piece_size()) is some(found) { return found }
+  }
+
+  none
 }
 
 // Reads each unit by its source.
