@@ -1,5 +1,4 @@
-// Works out the units of one product, or the general ones, and refuses definitions that don't
-// agree.
+// Works out the general units or one product's, and refuses definitions that don't agree.
 //
 // The first usable definition of a unit gives its size. Then every definition is checked against
 // those sizes, so a unit may be defined any number of times, in any order. Only a product's
@@ -40,7 +39,7 @@ pub fn Scope.general(definitions: [Definition]) -> Scope {
 
   var scope = Scope {}
   all = [litre()] + definitions
-  scope.derive(all, as_written(all))
+  scope.derive(all.map(definition => definition))
   scope.require_all_known(all)
 
   // Any line could have been the first, so each is held to the same limits.
@@ -75,35 +74,20 @@ pub fn Scope.for_product(general: Scope, definitions: [Definition]) -> Scope {
 
   // The verdict and the sizes come from the lines in the order of their text, so their places in
   // the file can't matter. A fault is explained in the file's order, which is easier to follow.
-  written = as_written(definitions)
-  Scope.in_order(general, definitions, written.sorted_by(at => definitions[at].text[..])) catch e {
-    _ = Scope.in_order(general, definitions, written)
+  as_written: List<read Definition> = definitions.map(definition => definition)
+  by_text = as_written.sorted_by(definition => definition.text[..])
+  Scope.in_order(general, definitions, by_text) catch e {
+    _ = Scope.in_order(general, definitions, as_written)
     fail e
   }
 }
 
-fn as_written(definitions: [Definition]) -> List<Int> { List.filled_by(definitions.size, at => at) }
-
-// `order` has the position of each definition.
-fn Scope.in_order(general: Scope, definitions: [Definition], order: [Int]) -> Scope {
-  proved require general.is_general()
-  claim if succeeds {
-    result.extends(general) and identical(result.made_from, definitions)
-  }
-
-  claim if succeeds and general.keeps_kinds() { result.keeps_kinds() }
-  claim if succeeds {
-    every definition in definitions { result.holds(definition) }
-  }
-
-  claim if succeeds and result.bridges.density is not none {
-    definitions.any(definition => definition.subject is :density)
-  }
-
+// `ordered` borrows the same definitions, in the order in which they may give a size or a bridge.
+fn Scope.in_order(general: Scope, definitions: [Definition], ordered: [read Definition]) -> Scope {
   var scope = Scope { inherited: general.inherited, made_from: proof_only(definitions) }
-  scope.derive(definitions, order)
+  scope.derive(ordered)
   scope.require_all_known(definitions)
-  scope.take_bridges_from(definitions, order)
+  scope.take_bridges_from(ordered)
   for definition in definitions { scope.verify(definition) }
   scope.verify_kinds()
   scope

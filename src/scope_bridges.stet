@@ -13,13 +13,12 @@ data Reading {
 
 // Every density line has to have a reading that's a density, and the first line's is taken. Any
 // line whose two sides differ in their count, as in "dozen = 684 g", may give the size of a piece.
-fn Scope.take_bridges_from(edit self, definitions: [Definition], order: [Int]) {
+fn Scope.take_bridges_from(edit self, definitions: [read Definition]) {
   claim @bridges.density == old @bridges.density
     or definitions.any(definition => definition.subject is :density)
 
   var counted = List<Reading>()
-  for at in order {
-    definition = definitions[at]
+  for definition in definitions {
     plain = @plain_reading(definition)
     if definition.subject is :density {
       reading = @find_reading(plain, dimension => dimension.is_density())

@@ -23,9 +23,9 @@ fn litre() -> Definition {
 data Derived { measure: Measure, source: Definition, rank: Int, others: List<Definition> = [] }
 
 // Gives a size to each unit that can be reached from the base units.
-fn Scope.derive(edit self, definitions: [Definition], order: [Int]) {
+fn Scope.derive(edit self, definitions: [read Definition]) {
   var due = Deque<Int>(), waiting_for = Map<Text, List<Int>>()
-  for index in order { due.push_back(index) }
+  for index in 0..definitions.size { due.push_back(index) }
   while due.pop_front() is some(index) {
     source = definitions[index]
     :unit(name) = source.subject else continue
