@@ -1,7 +1,7 @@
 // Exact fractions of any size.
 import big { Integer }
 import system
-import ./exact { Ratio, cancel }
+import ./exact { Ratio }
 
 // A fraction is kept in lowest terms, so `==` compares values. That rests on a greatest common
 // divisor that's only tested, so claims use `equals`.
@@ -109,32 +109,6 @@ pub fn Fraction.times_ratio(self, a: Fraction, b: Fraction) -> Fraction {
 // Whether this is the same number as `start * a / b`.
 pub spec fn Fraction.is_scaled(self, start: Fraction, a: Fraction, b: Fraction) -> Bool {
   @is_ratio(start.top() * (a.top() * b.bottom()), start.bottom() * (a.bottom() * b.top()))
-}
-
-// Multiplying by a / b and then by b / a changes nothing.
-pub proof fn ratios_cancel(
-  start: Fraction,
-  there: Fraction,
-  back: Fraction,
-  a: Fraction,
-  b: Fraction,
-) {
-  require a.top() != 0, b.top() != 0, there.is_scaled(start, a, b), back.is_scaled(there, b, a)
-  claim back.equals(start)
-
-  spec up = a.top() * b.bottom()
-  spec down = a.bottom() * b.top()
-  multiply_both_sides(
-    there.top() * (start.bottom() * down),
-    start.top() * up * there.bottom(),
-    back.bottom(),
-  )
-  multiply_both_sides(
-    back.top() * (there.bottom() * up),
-    there.top() * down * back.bottom(),
-    start.bottom(),
-  )
-  cancel(back.top() * start.bottom(), start.top() * back.bottom(), there.bottom() * up)
 }
 
 pub fn Fraction.power(self, exponent: Size) -> Fraction {

@@ -235,11 +235,7 @@ pub fn Bridges.cross(self, measure: Measure) -> Bridged {
 
 pub type Mismatch = needs_density | different_kinds
 
-pub spec fn is_weight_and_volume(a: Dimension, b: Dimension) -> Bool {
-  (a == Dimension { weight: 1 } and b == Dimension { length: 3 })
-    or (a == Dimension { length: 3 } and b == Dimension { weight: 1 })
-}
-
+// Every answer comes from here. That it converts back is claimed by `converts_back` in rules.stet.
 pub fn Bridges.convert(self, quantity: Fraction, source: Measure, target: Measure) -> Fraction {
   // The result is exactly the same amount, and units of one kind are only refused for their size.
   claim if succeeds {
@@ -256,18 +252,16 @@ pub fn Bridges.convert(self, quantity: Fraction, source: Measure, target: Measur
     @kind(source.dimension.powers()) != @kind(target.dimension.powers())
   }
 
-  // Without a density, weight and volume are never converted, whatever a piece is said to be.
-  claim if @density is none and is_weight_and_volume(source.dimension, target.dimension) { fails }
-
-  // Nor are they inside a compound unit, as from kg/h to l/h.
-  claim if succeeds and @density is none and source.dimension.count == target.dimension.count {
-    source.dimension == target.dimension
-  }
-
-  // Nor does a piece do a density's work, as from l*each to kg, or come and go for nothing.
+  // Without a density, weight and volume are never converted, whatever a piece is said to be. That
+  // covers kg to l, kg/h to l/h, and l*each to kg. Nor does a piece come and go for nothing.
   claim if succeeds
       and @density is none
       and source.dimension.powers().is_alike_in_bulk(target.dimension.powers()) {
+    source.dimension == target.dimension
+  }
+
+  // Nor does any other power change without a density, between units that count pieces alike.
+  claim if succeeds and @density is none and source.dimension.count == target.dimension.count {
     source.dimension == target.dimension
   }
 
@@ -290,21 +284,4 @@ pub fn Bridges.convert(self, quantity: Fraction, source: Measure, target: Measur
     converted.value(),
   )
   converted
-}
-
-// Whatever converts can be converted back, and that gives exactly the original quantity. Nothing
-// calls this, and it's here for its claim.
-pub fn converts_back(
-  bridges: Bridges,
-  quantity: Fraction,
-  source: Measure,
-  target: Measure,
-) -> ProofOnly<Bool> {
-  claim succeeds and result
-
-  there = bridges.convert(quantity, source, target) catch _ { return proof_only(true) }
-  back = bridges.convert(there, target, source)
-  (from, to) = (bridges.cross(source).measure, bridges.cross(target).measure)
-  proof fraction.ratios_cancel(quantity, there, back, from.size, to.size)
-  proof_only(back.equals(quantity))
 }
