@@ -34,8 +34,8 @@ pub fn Span.sample(self) -> Day {
   if @first == earliest { @last } else { @first }
 }
 
-// Adds the days after `words`, as a heading has them. A span of all days adds nothing.
-pub fn Span.after(self, words: Str) -> Text {
+// Writes `words` and then the days, as a heading has them. A span of all days adds nothing.
+pub fn Span.appended_to(self, words: Str) -> Text {
   from = if @first == earliest { "" } else { " from {@first}" }
   until = if @last == latest { "" } else { " until {@last}" }
   "{words}{from}{until}"

@@ -37,8 +37,8 @@ test "both ends of a span count" {
 
 test "a span is written as it's read" {
   text = each("from 2024-03-01", "until 2024-02-29", "from 2024-03-01 until 2024-03-01")
-  expect span(text).after("exact") == "exact {text}"
-  expect span("from 0000-01-01 \t until 9999-12-31").after("exact") == "exact"
+  expect span(text).appended_to("exact") == "exact {text}"
+  expect span("from 0000-01-01 \t until 9999-12-31").appended_to("exact") == "exact"
 }
 
 test "a span has a start, an end or both, in that order" {

@@ -1,6 +1,7 @@
 // How far an old number is from the right one.
 import ./fraction { Fraction }
 
+// Worst first. The reports count them in this order, and a pair goes by the first that it has.
 pub type Verdict = wrong | rounding | exact
 
 // As a percentage of the right number. It's positive if the old number is too large.

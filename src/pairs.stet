@@ -75,7 +75,9 @@ fn outcome_of(pair: Pair, catalog: Catalog, tolerance: Fraction) -> Outcome {
     return :refused(catalog.reason(obstacle, pair.product, none))
   }
 
-  // This takes a unit that each day's density or piece size makes too large to work with.
+  // It converts with no date, yet on no day. A dated density or piece size is in force on every day
+  // then, and makes a unit too large to work with, as a density makes kg^400 a power of 1,200 of
+  // the metre. With no date that line is left out, so there's still a factor to compare with.
   :compared([Run.of(pair, Span {}, exact, tolerance)])
 }
 
@@ -91,8 +93,7 @@ fn Run.of(pair: Pair, days: Span, exact: Fraction, tolerance: Fraction) -> Run {
 // It's none for a pair that never converts.
 fn Comparison.worst(self) -> Verdict? {
   :compared(runs) = @outcome else return none
-  worst_first: [Verdict; 3] = [:wrong, :rounding, :exact]
-  worst_first.first_where(verdict => runs.any(run => run.verdict == verdict))
+  Verdict.all.first_where(verdict => runs.any(run => run.verdict == verdict))
 }
 
 pub fn Comparison.is_problem(self) -> Bool { @worst() is none | some(:wrong) }
@@ -115,7 +116,7 @@ fn Comparison.rows(self) -> List<List<Text>> {
       run => @pair.row(
         run.exact.significant(10),
         run.drift.text(),
-        run.days.after(run.verdict.name),
+        run.days.appended_to(run.verdict.name),
       )
     )
     :refused(reason) => [@pair.row("", "", "refused: {reason}")]

@@ -1,4 +1,4 @@
-import ./helpers { catalog_of, number }
+import ./helpers { answer, catalog_of, day, number }
 
 fn entry(source: Str, target: Str, factor: Str, product: Str = "") -> Entry {
   Entry { product, source, target, factor }
@@ -88,6 +88,24 @@ test "a pair that never converts is refused as with no date" {
   comparisons = sack_against("[flour] from 2024-01-01\nsack = 30 l")
   expect verdicts(comparisons) == [`refused: nothing defines "sack" (no YYYY-MM-DD date)`]
   expect comparisons[0].is_problem()
+}
+
+test "a pair that only converts with no date is compared by that factor" {
+  catalog = catalog_of("""
+    sack = 20 kg^400
+    pallet = 40 sacks
+    [flour] until 2023-12-31
+    density = 0.5 kg/l
+    [flour] from 2024-01-01
+    density = 0.6 kg/l
+    """)
+
+  on = day(each("2023-12-31", "2024-01-01"))
+  expect answer(catalog, "flour", "pallet", "sack", on) == "too large to work with (on {on})"
+
+  OldTable.entries.answer_next([entry("pallet", "sack", "50", product: "flour")])
+  expect compare(old_pairs(), catalog, tolerance: number("0.1"))[0].rows()
+    == [["flour", "pallet", "sack", "50", "40", "+25%", "wrong"]]
 }
 
 type Sack = absent | small | large
