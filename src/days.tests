@@ -8,7 +8,7 @@ test "a day is a real one, written YYYY-MM-DD" {
   expect day("0000-01-01") == earliest and day("9999-12-31") == latest
 }
 
-test "nothing else is a day" {
+test "a date that isn't real, or is written another way, is no day" {
   expect Day.read(
     each(
       "",

@@ -10,7 +10,7 @@ test "numbers are read exactly, in lowest terms" {
   expect number(each("0", "-0", "0/7")) == Fraction.whole(0)
 }
 
-test "anything else isn't a number" {
+test "only a decimal or a fraction is read as a number" {
   expect Fraction.read(each("", ".", "-", "--1", "1/0", "1/-2", "1/2/3", "1.2.3")) is none
   expect Fraction.read(each("1,000", "1e3", " 1", "1 1/2", "/2", "1/")) is none
 }

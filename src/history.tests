@@ -7,7 +7,7 @@ test "lines that never share a day can't contradict each other" {
     == "accepted"
 }
 
-test "one shared day is enough, and it's named" {
+test "lines that share just one day can contradict each other, and that day is named" {
   expect refusal_text("[p] until 2024-03-01\nsack = 20 kg\n[p] from 2024-03-01\nsack = 25 kg")
     == """
       line 4: these definitions contradict each other (on 2024-03-01)

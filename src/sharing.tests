@@ -26,7 +26,7 @@ test "a density isn't shared" {
   expect answer(catalog_of("{oil}[b]\ndensity = 0.8 kg/l"), "b", "drum", "kg") == "160"
 }
 
-test "nor do shared packs stand in for one" {
+test "shared packs don't stand in for a density" {
   both_ways = "{oil}drum = 180 kg\n"
   expect refusal_text(both_ways).lines()[0]
     == "line 6: this turns weight into volume, which takes a product's density line, where [b] shares this line"
