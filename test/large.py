@@ -1,8 +1,6 @@
 #!/usr/bin/env python3
 """Runs the built program, $PROGRAM, on large inputs, and checks it against Python's fractions."""
 import math
-import os
-import subprocess
 import sys
 from datetime import date, timedelta
 from fractions import Fraction
@@ -11,6 +9,7 @@ from pathlib import Path
 sys.dont_write_bytecode = True
 sys.path.insert(0, str(Path(__file__).resolve().parent.parent / "legacy"))
 import purchasing_units as old
+from program import in_scratch_folder, rows_of_orders, run
 
 PRODUCTS = 10_000
 ORDERS = 100_000
@@ -18,12 +17,6 @@ DATED_PRODUCTS = 500
 DATED_ORDERS = 200_000
 CHAIN = 5_000
 POUND = Fraction("0.45359237")
-
-
-def run(*arguments, exit_code):
-    done = subprocess.run([os.environ["PROGRAM"], *arguments], capture_output=True, text=True)
-    assert done.returncode == exit_code, (arguments, done.returncode, done.stderr[:500])
-    return done
 
 
 def density(product):
@@ -37,13 +30,6 @@ def old_kilograms(litres, product):
     except (old.NoFactor, ArithmeticError, TypeError):
         return None
     return Fraction(f"{kilograms:.15g}") if math.isfinite(kilograms) else None
-
-
-def rows_of_orders():
-    """Returns each line of the report of orders.csv, with what's in its `new` column."""
-    header, *lines = run("orders", "orders.csv", exit_code=1).stdout.splitlines()[:-2]
-    end_of_new = header.index(" new ") + len(" new")
-    return [(line, line[:end_of_new].rpartition(" ")[2]) for line in lines]
 
 
 def check_many_orders():
@@ -138,8 +124,9 @@ def check_density_per_pack():
     assert answer == "1 litre = 0.5 kilogram\n", answer
 
 
-check_many_orders()
-check_dated_orders()
-check_shared_packs()
-check_long_loop()
-check_density_per_pack()
+with in_scratch_folder():
+    check_many_orders()
+    check_dated_orders()
+    check_shared_packs()
+    check_long_loop()
+    check_density_per_pack()

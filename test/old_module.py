@@ -1,8 +1,6 @@
 #!/usr/bin/env python3
 """Checks the built program, $PROGRAM, against everything that's in the old module."""
 import csv
-import os
-import subprocess
 import sys
 from fractions import Fraction
 from pathlib import Path
@@ -11,6 +9,7 @@ PROJECT = Path(__file__).resolve().parent.parent
 sys.dont_write_bytecode = True
 sys.path.insert(0, str(PROJECT / "legacy"))
 import purchasing_units as old
+from program import in_scratch_folder, rows_of_orders, run, run_unchecked
 
 # What each old unit measures, in base units. This is kept apart from src/kinds.stet on purpose.
 KINDS = {
@@ -27,16 +26,6 @@ KINDS = {
 BUILT_IN = ["kilogram", "metre", "litre", "each", "second"]
 PACKS = ["bottle", "case", "drum", "sack", "ream", "tray", "pallet"]
 BASE_OF = {unit: base for (_, base), units in KINDS.items() for unit in units}
-
-
-def start(*arguments):
-    return subprocess.run([os.environ["PROGRAM"], *arguments], capture_output=True, text=True)
-
-
-def run(*arguments, exit_code):
-    done = start(*arguments)
-    assert done.returncode == exit_code, (arguments, done.returncode, done.stderr[:500])
-    return done
 
 
 def define(lines):
@@ -91,10 +80,8 @@ def check_abbreviations():
         writer.writerow(["order", "quantity", "from", "to"])
         writer.writerows([n, 1, source, base] for n, (source, _, base) in enumerate(rows))
 
-    header, *lines = run("orders", "orders.csv", exit_code=1).stdout.splitlines()[:-2]
-    end_of_new = header.index(" new ") + len(" new")
-    for line, (_, number, _) in zip(lines, rows, strict=True):
-        assert line[:end_of_new].endswith(f" {number}"), (line, number)
+    for (line, new), (_, number, _) in zip(rows_of_orders(), rows, strict=True):
+        assert new == str(number), (line, number)
 
 
 def check_pairs():
@@ -105,7 +92,7 @@ def check_pairs():
     # With no definitions, nearly every pair is refused, and still has to be listed.
     Path("empty.txt").touch()
     for units in PROJECT / "units.txt", "empty.txt":
-        done = start("compare", "--units", units)
+        done = run_unchecked("compare", "--units", units)
         _, *lines, _, total = done.stdout.splitlines()
         assert total.startswith(f"{len(entries)} pair"), total
         is_clean = ": 0 wrong" in total and total.endswith(" 0 refused")
@@ -124,7 +111,8 @@ def check_pairs():
         assert not rows, rows
 
 
-check_every_unit_is_placed()
-check_kinds()
-check_abbreviations()
-check_pairs()
+with in_scratch_folder():
+    check_every_unit_is_placed()
+    check_kinds()
+    check_abbreviations()
+    check_pairs()

@@ -1,5 +1,5 @@
 #!/bin/sh
-# Tests the output and exit codes of the built program, $PROGRAM. It runs in an empty folder.
+# Tests the output and exit codes of the built program, $PROGRAM.
 set -eu
 
 # Runs a command, saves what it prints in the files out and err, and checks its exit code.
@@ -18,7 +18,12 @@ expect_text() {
   grep -qF -- "$2" "$1" || { echo "expected '$2' in $1, but got: $(cat "$1")"; exit 1; }
 }
 
-project=$(dirname "$0")/..
+# A scratch folder keeps the sample from replacing the team's units.txt when this is run by hand.
+project=$(cd "$(dirname "$0")/.." && pwd)
+case $PROGRAM in /*) ;; *) PROGRAM=$PWD/$PROGRAM ;; esac
+scratch=$(mktemp -d)
+trap 'rm -rf "$scratch"' EXIT
+cd "$scratch"
 cp "$project/testdata/units.txt" .
 
 expect_exit 0 "$PROGRAM" convert 1 'Fl. Oz.' ml
