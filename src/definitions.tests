@@ -90,7 +90,7 @@ test "a packs as line needs a heading above it, and just one name in brackets" {
   expect Definitions.read("[p]\npacks as {rest}") fails BadLine { line: 2, mistake: :bad_share }
 }
 
-test "a unit's name may still begin with those words" {
+test "a unit's name may begin with the words packs as" {
   expect equations(Definitions.read("packs as sold = 6 ea\npacks as = 2 ea  # [oil]").general)
     == ["line 1: 1 packs as sold = 6 each", "line 2: 1 packs as = 2 each"]
 }
