@@ -67,11 +67,10 @@ None.
   they're added up, and all prices are taken to be in one currency.
 - An order's old quantity is what the old module returns today for the order's names as they were
   written, to 15 significant digits. So 1 ft in yards counts as rounding, or as wrong under
-  `--tolerance 0`, though its factor is exact. If the old module fails, the order is not compared.
+  `--tolerance 0`, though its factor is exact.
 - An order's date is read and shown without the spaces around it. One with a time of day isn't a day.
-- A malformed row stops `orders`, and so does a unit cell that has both a comma and a line break.
-  When the header's lines are searched for a whole row's commas, those inside a heading of one line
-  don't count.
+- A malformed row stops `orders`. So does a stray quote mark in the header, where the commas inside a
+  heading of one line don't count toward a whole row's.
 - An old factor that isn't a number above 0 stops `compare` and `loops`.
 - A loop follows the old module: a product's pair comes before a general one, a pair with no opposite
   is reversed by dividing, and an entry that it never finds, such as one under "kg" or "Flour", is
